@@ -1,0 +1,180 @@
+// Reads a survey file. It has some settings, then the layout, then each square's readings in the
+// order that they were walked. README.md describes it.
+import ./survey { Count, Line, Reading, Shape, Square, Survey, Value, is_return_line }
+
+// Far beyond any soil instrument, and small enough that corrections can't overflow.
+const max_reading: Value = 1_000_000
+
+// Stands for a square, or a single reading, that wasn't surveyed.
+const blank = "."
+
+const name_characters = ascii_set_where(c => c is 'a'..='z' | 'A'..='Z' | '0'..='9' | '-' | '_')
+const separators = ascii_set(" \t,")
+
+pub data Mistake { line_number: Int, message: Text }
+
+// A line of the file that isn't empty or a comment.
+data Row { number: Int, text: Str }
+
+fn Row.words(self) -> List<Str> {
+  @text.split_in(separators).filter(word => not word.is_empty())
+}
+
+fn Row.starts_square(self) -> Bool { @text.words().first() == "square" }
+
+fn Row.mistake(self, message: Str) -> Mistake { Mistake { line_number: @number, message } }
+
+// Where the layout puts a square, and the line of the file that says so.
+data Place { column: Int, row: Int, line_number: Int }
+
+pub fn parse(contents: [u8]) -> Survey {
+  rows = significant_rows(contents)
+  layout_at = rows.find_where(row => row.text == "layout")
+    else fail Mistake { line_number: rows.last()?.number else 1, message: "there's no layout" }
+
+  var survey = parse_settings(rows[..layout_at], rows[layout_at])
+  (layout, blocks) = cut_before_square(rows[layout_at + 1..])
+  places = parse_layout(layout)
+  if places.is_empty() { fail rows[layout_at].mistake("the layout names no squares") }
+  survey.columns = layout[0].words().size
+  survey.rows = layout.size
+  survey.squares = parse_squares(blocks, places, survey.shape)
+  if survey.readings().is_empty() { fail rows[layout_at].mistake("every reading is blank") }
+
+  survey
+}
+
+fn significant_rows(contents: [u8]) -> List<Row> {
+  var rows = List<Row>()
+  for index, bytes in contents.split('\n').list() {
+    line = bytes.utf8() else fail Mistake { line_number: index + 1, message: "this isn't UTF-8" }
+    text = line.trim_prefix("\u{feff}").trim()
+    if not text.is_empty() and not text.starts_with("#") {
+      rows.push(Row { number: index + 1, text })
+    }
+  }
+
+  rows
+}
+
+fn cut_before_square(rows: [Row]) -> ([Row], [Row]) {
+  at = rows.find_where(row => row.starts_square()) else rows.size
+  (rows[..at], rows[at..])
+}
+
+// Returns a survey that has no squares yet.
+fn parse_settings(rows: [Row], layout_heading: Row) -> Survey {
+  var title = "Survey", unit = "", bearing = 90.0, seen = Set<Text>()
+  var side: F64? = none, lines: Count? = none, readings: Count? = none
+  for row in rows {
+    [name, value] = row.text.words_n(2) else fail row.mistake("expected a setting and its value")
+    if seen.has(name) { fail row.mistake("{name} is set twice") }
+    seen.add(name)
+    match name {
+      "title" => title = value
+      "unit" => unit = value
+      "bearing" => bearing = parse_between(row, value, 0.0, 360.0)
+      "side" => side = parse_between(row, value, 0.01, 10_000.0)
+      "lines" => lines = parse_count(row, value)
+      "readings" => readings = parse_count(row, value)
+      else => fail row.mistake("there's no setting called \"{name}\"")
+    }
+  }
+
+  shape = Shape {
+    side: side else fail layout_heading.mistake("side has to be set before the layout"),
+    lines: lines else fail layout_heading.mistake("lines has to be set before the layout"),
+    readings: readings else fail layout_heading.mistake("readings has to be set before the layout"),
+  }
+
+  Survey { title, unit, bearing, shape, columns: 0, rows: 0, squares: [] }
+}
+
+fn parse_between(row: Row, text: Str, low: F64, high: F64) -> F64 {
+  if text.to_float() is some(number) and low <= number <= high { return number }
+  fail row.mistake("expected a number from {low} to {high}")
+}
+
+fn parse_count(row: Row, text: Str) -> Count {
+  if text.to_int() is some(number) and Count.of(number) is some(count) { return count }
+  fail row.mistake("expected a whole number above 0")
+}
+
+fn parse_layout(rows: [Row]) -> Map<Text, Place> {
+  var places = Map<Text, Place>()
+  width = rows.first()?.words().size else 0
+  for index, row in rows {
+    names = row.words()
+    if names.size != width {
+      fail row.mistake("this row of the layout isn't as long as the first (write . for no square)")
+    }
+
+    for column, name in names {
+      if name == blank { continue }
+      if name.starts_with("-") or not name.bytes.all(byte => name_characters.has(byte)) {
+        fail row.mistake("\"{name}\" can't name a square: use letters and digits, as in B2")
+      }
+
+      if places.has(name) { fail row.mistake("{name} is in the layout twice") }
+      places[name] = Place { column, row: index, line_number: row.number }
+    }
+  }
+
+  places
+}
+
+// Returns the squares in the layout's order, whichever order they were entered in.
+fn parse_squares(rows: [Row], places: Map<Text, Place>, shape: Shape) -> List<Square> {
+  var entered = Map<Text, List<Line>>(), rest = rows
+  while rest.first() is some(heading) {
+    [_, name] = heading.words() else fail heading.mistake("expected one name after \"square\"")
+    if not places.has(name) { fail heading.mistake("square {name} isn't in the layout") }
+    if entered.has(name) { fail heading.mistake("square {name} is entered twice") }
+
+    (body, after) = cut_before_square(rest[1..])
+    var lines = List<Line>()
+    for index, row in body { lines.push(parse_line(row, index, shape)) }
+    if lines.size != shape.lines {
+      found = lines.size.with_noun("line", "lines")
+      fail heading.mistake("square {name} has {found}, but should have {shape.lines}")
+    }
+
+    entered[name] = lines
+    rest = after
+  }
+
+  var squares = List<Square>()
+  for name, place in places {
+    lines = entered.swap_remove(name) else fail Mistake {
+      line_number: place.line_number,
+      message: "square {name} is never entered",
+    }
+
+    squares.push(Square { name, column: place.column, row: place.row, lines })
+  }
+
+  squares
+}
+
+fn parse_line(row: Row, index: Int, shape: Shape) -> Line {
+  var readings = List<Reading?>()
+  for word in row.words() { readings.push(parse_reading(row, word)) }
+  if readings.size != shape.readings {
+    found = readings.size.with_noun("reading", "readings")
+    fail row.mistake(
+      "this line has {found}, but should have {shape.readings} (write . for a blank)"
+    )
+  }
+
+  if is_return_line(index) { readings.reverse() }
+  Line { readings }
+}
+
+fn parse_reading(row: Row, word: Str) -> Reading? {
+  if word == blank { return none }
+  if Value.read(word) is some(value) and -max_reading <= value <= max_reading {
+    return Reading(value)
+  }
+
+  fail row.mistake("\"{word}\" isn't a number from -1000000 to 1000000 with at most 6 decimals")
+}
