@@ -1,5 +1,5 @@
 // These tests run the real main on a simulated machine.
-import server/scenarios { CommandResult, run_command }
+import server/scenarios { CommandResult, read_file, run_command, write_file }
 
 const small_survey = """
   side 2
@@ -13,24 +13,44 @@ const small_survey = """
   """
 
 fn with_tool(scene: fn()) {
-  files = [("field.txt", small_survey), ("typo.txt", "side 2\nlnes 2\nlayout\n")]
-  scenarios.run(main, autostart: false, files: files.map(x => (x.0, x.1.bytes)), scene)
+  scenarios.run(main, autostart: false, files: [("field.txt", small_survey)], scene)
 }
 
-test "reads a survey" with scenarios {
+test "saves a table of the readings" with scenarios {
   with_tool(() => {
-    expect run_command("clean field.txt") == CommandResult { stdout: "5 readings\n" }
+    expect run_command("clean field.txt --out results") == CommandResult { stdout: "5 readings\n" }
+    expect read_file("results/readings.csv")?.lines().size == 6
+  })
+}
+
+test "never overwrites the survey file" with scenarios {
+  with_tool(() => {
+    write_file("readings.csv", small_survey)
+    expect run_command("clean readings.csv --out .") == CommandResult {
+      exit_code: 2,
+      stderr: "villa: readings.csv would overwrite the survey file\n",
+    }
+
+    expect read_file("readings.csv") == small_survey
+  })
+}
+
+test "fails if the results can't be saved" with scenarios {
+  with_tool(() => {
+    result = run_command("clean field.txt --out field.txt")
+    expect result.exit_code == 3 and result.stdout == ""
   })
 }
 
 test "says what's wrong with a survey file" with scenarios {
   with_tool(() => {
-    expect run_command("clean typo.txt") == CommandResult {
+    write_file("typo.txt", "side 2\nlnes 2\nlayout\n")
+    expect run_command("clean typo.txt --out results") == CommandResult {
       exit_code: 1,
       stderr: "villa: line 2: there's no setting called \"lnes\"\n",
     }
 
-    expect run_command("clean x")
+    expect run_command("clean x --out results")
       == CommandResult { exit_code: 2, stderr: "villa: \"x\": no such file or folder\n" }
   })
 }

@@ -2,9 +2,7 @@
 //
 // Everything is held as it lies on the plan. A square's first line runs along its top, and each
 // line's readings go from left to right, whichever way it was walked.
-
-// An exact number, in the survey's own unit.
-pub type Value = Decimal(6)
+import ./reading { Reading }
 
 pub type Count = Int where it >= 1
 
@@ -15,12 +13,26 @@ pub data Shape {
   readings: Count,  // in each line
 }
 
-pub type Reading { pub readonly original: Value }
+pub data Line {
+  readings: List<Reading?>,  // as they were entered, with none for unsurveyed ground
+  shift: Int = 0,            // how many cells they have all been moved to the right
+}
 
-pub fn Reading.new(original: Value) -> Reading { Reading { original } }
+// The reading that lies at this position once the line has been shifted.
+pub fn Line.at(self, position: Int) -> Reading? {
+  claim if not was_surveyed(self, position) { result is none }
+  claim if result is some(reading) { @readings[position - @shift] == reading }
+  claim if was_surveyed(self, position) and was_surveyed(self, position - @shift) {
+    result is not none
+  }
 
-// A reading is none where the ground wasn't surveyed.
-pub data Line { readings: List<Reading?> }
+  _ = try try @readings.get(position)
+  try @readings.get(position - @shift)
+}
+
+pub spec fn was_surveyed(line: Line, position: Int) -> Bool {
+  0 <= position < line.readings.size and line.readings[position] is not none
+}
 
 pub data Square { name: Text, column: Int, row: Int, lines: List<Line> }
 
@@ -36,6 +48,11 @@ pub data Survey {
 
 // Whether the line at this index in a square was walked from right to left.
 pub fn is_return_line(index: Int) -> Bool { index % 2 == 1 }
+
+// Where along its line a reading lies, given how many were taken on that line before it.
+pub fn position_of_step(line_index: Int, step: Int, readings: Count) -> Int {
+  if is_return_line(line_index) { readings - 1 - step } else { step }
+}
 
 pub fn Square.readings(self) -> List<Reading> {
   @lines.flat_map(line => line.readings.filter_map(reading => reading))

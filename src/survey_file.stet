@@ -1,6 +1,7 @@
 // Reads a survey file. It has some settings, then the layout, then each square's readings in the
 // order that they were walked. README.md describes it.
-import ./survey { Count, Line, Reading, Shape, Square, Survey, Value, is_return_line }
+import ./reading { Reading, Value }
+import ./survey { Count, Line, Shape, Square, Survey, is_return_line }
 
 // Far beyond any soil instrument, and small enough that corrections can't overflow.
 const max_reading: Value = 1_000_000

@@ -19,10 +19,11 @@ expect_text() {
 }
 
 printf 'side 2\nlines 2\nreadings 3\nlayout\nA\nsquare A\n5 5 5\n7 7 .\n' > field.txt
-expect_exit 0 "$PROGRAM" clean field.txt
+expect_exit 0 "$PROGRAM" clean field.txt --out results
 expect_text out '5 readings'
+expect_text results/readings.csv 'A,2,1,'
 
-expect_exit 2 "$PROGRAM" clean missing
+expect_exit 2 "$PROGRAM" clean missing --out results
 expect_text err 'no such file or folder'
 
 expect_exit 0 "$PROGRAM" --help

@@ -1,0 +1,50 @@
+// One reading, and the account of what has been taken out of it. Only this module can change one.
+
+// An exact number, in the survey's own unit.
+pub type Value = Decimal(6)
+
+// Why an amount was removed.
+pub type Cause = stripe | mismatch | spike
+
+pub type Reading {
+  pub readonly original: Value,
+  pub readonly cleaned: Value,
+  pub readonly stripe: Value = 0,
+  pub readonly mismatch: Value = 0,
+  pub readonly spike: Value = 0,
+}
+  claim @cleaned + @stripe + @mismatch + @spike == @original
+
+pub Reading is Equal
+
+pub fn Reading.new(original: Value) -> Reading {
+  claim result.original == original and result.cleaned == original
+
+  Reading { original, cleaned: original }
+}
+
+pub fn Reading.removed(self) -> Value {
+  claim @cleaned + result == @original
+
+  @stripe + @mismatch + @spike
+}
+
+pub fn Reading.remove(edit self, cause: Cause, amount: Value) {
+  claim @original == old @original and @cleaned == old @cleaned - amount
+
+  @cleaned -= amount
+  match cause {
+    :stripe => @stripe += amount
+    :mismatch => @mismatch += amount
+    :spike => @spike += amount
+  }
+}
+
+test "keeps each cause's amount, to the last decimal" {
+  var reading = Reading(0.3)
+  reading.remove(:stripe, 0.1)
+  reading.remove(:mismatch, -48_000)
+  reading.remove(:spike, 0.000_001)
+  expect reading.stripe == 0.1 and reading.mismatch == -48_000 and reading.spike == 0.000_001
+  expect reading.cleaned == 48_000.199_999 and reading.removed() == -47_999.899_999
+}
