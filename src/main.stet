@@ -2,6 +2,7 @@
 import cli
 import io
 import system
+import ./picture
 import ./readings_csv
 import ./survey_file
 
@@ -27,7 +28,10 @@ fn clean_file(path: Path, folder: Path) {
     fail Failure.bad_survey("line {e.line_number}: {e.message}")
   }
 
-  outputs = [Output { name: "readings.csv", contents: readings_csv.write(survey) }]
+  outputs = [
+    Output { name: "raw.svg", contents: picture.draw(survey, :raw) },
+    Output { name: "readings.csv", contents: readings_csv.write(survey) },
+  ]
   refuse_to_overwrite(path, outputs, folder)
   save(outputs, folder)
   Console.print("{survey.readings().size.with_noun("reading", "readings")}")

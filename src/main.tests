@@ -16,10 +16,11 @@ fn with_tool(scene: fn()) {
   scenarios.run(main, autostart: false, files: [("field.txt", small_survey)], scene)
 }
 
-test "saves a table of the readings" with scenarios {
+test "saves a picture and a table of the readings" with scenarios {
   with_tool(() => {
     expect run_command("clean field.txt --out results") == CommandResult { stdout: "5 readings\n" }
     expect read_file("results/readings.csv")?.lines().size == 6
+    expect read_file("results/raw.svg")?.ends_with("</svg>\n") == true
   })
 }
 

@@ -1,0 +1,140 @@
+// Draws a survey as an SVG picture, with a title, a key, a scale bar and a north arrow.
+import markup
+import ./shading { Cell, Layer, Scale, barley, darkest, gap_color }
+import ./survey { Shape, Square, Survey }
+
+// These are in pixels.
+const page_width = 1040.0
+const margin = 40.0
+const header_height = 96.0
+const footer_height = 112.0
+const longest_side = page_width - 2.0 * margin
+
+pub table View | layer: Layer | caption: Str {
+  plan         | :cleaned     | "Cleaned plan"
+  raw          | :cleaned     | "Raw readings, as they were entered"
+}
+
+pub fn draw(survey: Survey, view: View) -> Text {
+  scale = Scale.fit(survey, view.layer)
+  side = longest_side / F64(max(survey.columns, survey.rows))
+  width = side * F64(survey.columns)
+  height = side * F64(survey.rows)
+  page_height = pixels(header_height + height + footer_height)
+  squares = survey.squares.map(square => draw_square(square, survey.shape, side, scale))
+  page: Html = """
+    <svg xmlns="http://www.w3.org/2000/svg" width="{pixels(page_width)}" height="{page_height}"
+      viewBox="0 0 {pixels(page_width)} {page_height}" font-family="Georgia, serif" font-size="14">
+    <title>{survey.title}: {view.caption}</title>
+    <pattern id="barley" width="8" height="8" patternUnits="userSpaceOnUse">
+      <rect width="8" height="8" fill="{barley.hex()}"/>
+      <path d="M-1 1l2-2M0 8l8-8M7 9l2-2" stroke="#c9a94e"/>
+    </pattern>
+    <rect width="100%" height="100%" fill="#fffdf7"/>
+    <text x="{pixels(margin)}" y="50" font-size="28">{survey.title}</text>
+    <text x="{pixels(margin)}" y="76" font-size="16" fill="#555">{view.caption}</text>
+    <g transform="translate({pixels(page_width - margin - 20.0)} 50)">{north_arrow(survey.bearing)}</g>
+    <g transform="translate({pixels((page_width - width) / 2.0)} {pixels(header_height)})">
+    <rect width="{pixels(width)}" height="{pixels(height)}" fill="url(#barley)"/>
+    {squares}
+    <rect width="{pixels(width)}" height="{pixels(height)}" fill="none" stroke="#333"/>
+    </g>
+    <g transform="translate({pixels(margin)} {pixels(header_height + height + 24.0)})">
+    {shade_key(scale, survey.unit)}
+    <g transform="translate(320 0)">{blank_key()}</g>
+    <g transform="translate({pixels(longest_side)} 0)">{scale_bar(side / survey.shape.side)}</g>
+    </g>
+    </svg>
+    """
+
+  page.xml() + "\n"
+}
+
+fn pixels(length: F64) -> Text { length.to_fixed(2).without_trailing_zeros() }
+
+// Draws one path for each color, in which a cell is one unit wide and high. Unsurveyed cells aren't
+// drawn at all, so the barley behind them shows.
+fn draw_square(square: Square, shape: Shape, side: F64, scale: Scale) -> Html {
+  var outlines = Map<Cell, Text>()
+  for y, line in square.lines {
+    cells = List.filled_by(line.readings.size, position => scale.cell(line, position))
+    var x = 0
+    for run in cells.chunks_by(cell => cell) {
+      outlines.get_or_insert(run[0], "").add("M{x} {y}h{run.size}v1H{x}z")
+      x += run.size
+    }
+  }
+
+  var paths = List<Html>()
+  for cell, outline in outlines {
+    color = match cell {
+      :unsurveyed => continue
+      :gap => gap_color
+      :shaded(shade) => scale.layer.color(shade)
+    }
+
+    paths.push("<path fill=\"{color.hex()}\" d=\"{outline}\"/>\n")
+  }
+
+  corner = "{side * F64(square.column)} {side * F64(square.row)}"
+  cell_size = "{side / F64(shape.readings)} {side / F64(shape.lines)}"
+  """
+    <g class="square" transform="translate({corner}) scale({cell_size})" shape-rendering="crispEdges">
+    <title>{square.name}</title>
+    {paths}</g>
+    """
+}
+
+// The first line runs to the right, so north is at the top when its bearing is 90.
+fn north_arrow(bearing: F64) -> Html {
+  """
+    <g transform="rotate({pixels(90.0 - bearing)})">
+      <path d="M0 -16L8 20L0 13L-8 20z" fill="#333"/>
+      <text y="-21" text-anchor="middle">N</text>
+    </g>
+    """
+}
+
+fn shade_key(scale: Scale, unit: Str) -> Html {
+  var swatches = List<Html>()
+  for shade in 0..=darkest {
+    color = scale.layer.color(shade).hex()
+    swatches.push("<rect x=\"{shade * 4}\" width=\"4\" height=\"14\" fill=\"{color}\"/>")
+  }
+
+  // Gives enough decimals to tell the ends of the scale apart.
+  decimals = (2.0 - (scale.high - scale.low).log10().floor()).to_int_clamped(0, 6)
+  width = (darkest + 1) * 4
+  """
+    <g shape-rendering="crispEdges">{swatches}</g>
+    <rect width="{width}" height="14" fill="none" stroke="#333"/>
+    <text y="34">{scale.low.to_fixed(decimals)}</text>
+    <text x="{width / 2}" y="34" text-anchor="middle">{unit}</text>
+    <text x="{width}" y="34" text-anchor="end">{scale.high.to_fixed(decimals)}</text>
+    """
+}
+
+fn blank_key() -> Html {
+  """
+    <rect width="22" height="14" fill="url(#barley)" stroke="#333"/>
+    <text x="30" y="12">not surveyed</text>
+    """
+}
+
+// Extends to the left of the origin.
+fn scale_bar(pixels_per_meter: F64) -> Html {
+  meters = round_length(240.0 / pixels_per_meter)
+  length = meters * pixels_per_meter
+  """
+    <rect x="{pixels(-length)}" y="4" width="{pixels(length)}" height="8" fill="#fff" stroke="#333"/>
+    <rect x="{pixels(-length)}" y="4" width="{pixels(length / 2.0)}" height="8" fill="#333"/>
+    <text x="{pixels(-length)}" y="34" text-anchor="middle">0</text>
+    <text y="34" text-anchor="middle">{meters.to_fixed(3).without_trailing_zeros()} m</text>
+    """
+}
+
+// The longest length up to the limit that's 1, 2 or 5 times a power of ten.
+fn round_length(limit: F64) -> F64 {
+  power = F64(10).pow(limit.log10().floor())
+  power * if limit >= 5.0 * power { 5.0 } else if limit >= 2.0 * power { 2.0 } else { 1.0 }
+}

@@ -1,0 +1,75 @@
+import ./reading { Reading, Value }
+import ./survey { Line }
+import ./survey_file
+
+// Reads a picture of a single square back, and returns the color of each cell that it paints.
+fn painted_cells(svg: Str) -> Map<(Int, Int), Text> {
+  var colors = Map<(Int, Int), Text>()
+  for path in svg.lines().filter(line => line.starts_with("<path fill=")) {
+    [_, color, _, outline, _] = path.split('"').list() else panic("a path has a fill and a d")
+    for run in outline.split('z').filter(run => not run.is_empty()) {
+      [x, y, width, 1, left] = run.split_in(ascii_set("M hvH")).filter_map(word => word.to_int())
+        else panic("a run is one cell high")
+      expect left == x
+      for column in x..x + width {
+        expect not colors.has((column, y))
+        colors[(column, y)] = color
+      }
+    }
+  }
+
+  colors
+}
+
+const small_survey = "side 2\nlines 2\nreadings 3\nlayout\n. A\nsquare A\n0 0 8\n8 . 4"
+
+test "shades high readings dark, and leaves unsurveyed ground unpainted" {
+  svg = draw(survey_file.parse(small_survey), :plan)
+  expect painted_cells(svg) == Map.of_pairs([
+    ((0, 0), "#fafafa"),
+    ((1, 0), "#fafafa"),
+    ((2, 0), "#101010"),
+    ((0, 1), "#858585"),
+    ((2, 1), "#101010"),
+  ])
+  expect svg.contains("translate(480 0) scale(160 240)")
+}
+
+type Shift = Int where -3 <= it <= 3
+
+test "paints just the surveyed cells, each with the reading that was moved there" (
+  lines: [([u8?; 3], Shift); 2],
+  view: View,
+) {
+  var survey = survey_file.parse(small_survey)
+  survey.squares[0].lines = lines.map(((values, shift)) => {
+    Line { readings: values.map(value => value.map(number => Reading(Value(number)))), shift }
+  })
+
+  scale = Scale.fit(survey, view.layer)
+  colors = painted_cells(draw(survey, view))
+  for y, (values, shift) in lines {
+    for x, value in values {
+      if value is none {
+        expect not colors.has((x, y))
+      } else if values.get(x - shift) is some(some(moved)) {
+        :shaded(shade) = scale.cell(Line { readings: [Reading(Value(moved))] }, 0)
+          else panic("a reading has a shade")
+        expect colors.get((x, y)) == view.layer.color(shade).hex()
+      } else {
+        expect colors.get((x, y)) == gap_color.hex()
+      }
+    }
+  }
+}
+
+test "a title can't break the picture" {
+  svg = draw(survey_file.parse("title Smith & <Sons>\u{1}\n{small_survey}"), :plan)
+  expect svg.contains("Smith &amp; &lt;Sons&gt;") and not svg.contains("\u{1}")
+}
+
+test "north is to the right if the first line was walked northward" {
+  expect draw(survey_file.parse("bearing 0\n{small_survey}"), :plan).contains("rotate(90)")
+}
+
+expect [19.0, 20.0, 99.0].map(limit => round_length(limit)) == [10.0, 20.0, 50.0]
