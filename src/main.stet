@@ -3,24 +3,34 @@ import cli
 import io
 import system
 import ./picture
+import ./practice
 import ./readings_csv
+import ./survey { Survey }
 import ./survey_file
 
 // Turns a survey's raw soil readings into a clean picture of buried walls.
 type Command =
   | clean(survey: cli.File, Clean)  // clean the readings in a survey file
+  | practice(Practice)              // invent a site, survey it badly, and clean that
 
 data Clean {
   out: cli.File,  // the folder to save the results in
 }
 
+data Practice {
+  out: cli.File,  // the folder to save the site and the results in
+  seed: Int = 1,  // each number gives a different site
+}
+
 Command is cli.Cli
 Clean is cli.Cli { out as "-o --out FOLDER" }
+Practice is cli.Cli { out as "-o --out FOLDER" }
 
 // The ways that a run can fail. Each one holds the message for the user.
 type Failure = bad_survey(Text) | read_failed(Text) | would_overwrite(Text) | write_failed(Text)
 
 data Output { name: Text, contents: Text }
+data Results { summary: Text, outputs: List<Output> }
 
 fn clean_file(path: Path, folder: Path) {
   contents = io.read(path) catch e { fail Failure.read_failed("{e}") }
@@ -28,13 +38,27 @@ fn clean_file(path: Path, folder: Path) {
     fail Failure.bad_survey("line {e.line_number}: {e.message}")
   }
 
-  outputs = [
-    Output { name: "raw.svg", contents: picture.draw(survey, :raw) },
-    Output { name: "readings.csv", contents: readings_csv.write(survey) },
-  ]
-  refuse_to_overwrite(path, outputs, folder)
-  save(outputs, folder)
-  Console.print("{survey.readings().size.with_noun("reading", "readings")}")
+  results = process(survey)
+  refuse_to_overwrite(path, results.outputs, folder)
+  deliver(results, folder)
+}
+
+fn clean_practice_site(seed: Int, folder: Path) {
+  site = practice.invent(seed)
+  var results = process(site.survey)
+  results.outputs.push(Output { name: "practice.txt", contents: survey_file.write(site.survey) })
+  results.outputs.push(Output { name: "truth.svg", contents: picture.draw(site.truth, :truth) })
+  deliver(results, folder)
+}
+
+fn process(survey: Survey) -> Results {
+  Results {
+    summary: survey.readings().size.with_noun("reading", "readings"),
+    outputs: [
+      Output { name: "raw.svg", contents: picture.draw(survey, :raw) },
+      Output { name: "readings.csv", contents: readings_csv.write(survey) },
+    ],
+  }
 }
 
 fn refuse_to_overwrite(input: Path, outputs: [Output], folder: Path) {
@@ -49,18 +73,22 @@ fn refuse_to_overwrite(input: Path, outputs: [Output], folder: Path) {
   }
 }
 
-fn save(outputs: [Output], folder: Path) {
+fn deliver(results: Results, folder: Path) {
   {
     io.make_folders(folder)
-    for output in outputs { io.save("{folder}/{output.name}", output.contents) }
+    for output in results.outputs { io.save("{folder}/{output.name}", output.contents) }
   } catch e {
     fail Failure.write_failed("{e}")
   }
+
+  Console.print(results.summary)
+  Console.print("Saved {results.outputs.map(output => output.name).join(", ")}")
 }
 
 fn run(command: Command) {
   match command {
     :clean(file, options) => clean_file(file.path(), options.out.path())
+    :practice(options) => clean_practice_site(options.seed, options.out.path())
   }
 }
 

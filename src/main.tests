@@ -18,7 +18,8 @@ fn with_tool(scene: fn()) {
 
 test "saves a picture and a table of the readings" with scenarios {
   with_tool(() => {
-    expect run_command("clean field.txt --out results") == CommandResult { stdout: "5 readings\n" }
+    expect run_command("clean field.txt --out results")
+      == CommandResult { stdout: "5 readings\nSaved raw.svg, readings.csv\n" }
     expect read_file("results/readings.csv")?.lines().size == 6
     expect read_file("results/raw.svg")?.ends_with("</svg>\n") == true
   })

@@ -13,6 +13,7 @@ const longest_side = page_width - 2.0 * margin
 pub table View | layer: Layer | caption: Str {
   plan         | :cleaned     | "Cleaned plan"
   raw          | :cleaned     | "Raw readings, as they were entered"
+  truth        | :cleaned     | "What really lies under the field"
 }
 
 pub fn draw(survey: Survey, view: View) -> Text {

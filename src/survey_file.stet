@@ -1,5 +1,5 @@
-// Reads a survey file. It has some settings, then the layout, then each square's readings in the
-// order that they were walked. README.md describes it.
+// Reads and writes a survey file. It has some settings, then the layout, then each square's
+// readings in the order that they were walked. README.md describes it.
 import ./reading { Reading, Value }
 import ./survey { Count, Line, Shape, Square, Survey, is_return_line }
 
@@ -178,4 +178,29 @@ fn parse_reading(row: Row, word: Str) -> Reading? {
   }
 
   fail row.mistake("\"{word}\" isn't a number from -1000000 to 1000000 with at most 6 decimals")
+}
+
+pub fn write(survey: Survey) -> Text {
+  var text = "title {survey.title}\n"
+  if not survey.unit.is_empty() { text.add("unit {survey.unit}\n") }
+  text.add("bearing {survey.bearing}\nside {survey.shape.side}\n")
+  text.add("lines {survey.shape.lines}\nreadings {survey.shape.readings}\n\nlayout\n")
+
+  var layout = List.filled(survey.rows, List.filled(survey.columns, Text(blank)))
+  for square in survey.squares { layout[square.row][square.column] = square.name }
+  for names in layout {
+    text.add("{names.map(name => name.pad_start(4)).join(" ")}\n")
+  }
+
+  for square in survey.squares {
+    text.add("\nsquare {square.name}\n")
+    for index, line in square.lines {
+      var words =
+        line.readings.map(reading => reading?.original.text().without_trailing_zeros() else blank)
+      if is_return_line(index) { words.reverse() }
+      text.add("{words.join(" ")}\n")
+    }
+  }
+
+  text
 }

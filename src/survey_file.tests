@@ -103,3 +103,8 @@ test "a damaged file is refused, or else has whole squares" (position: u8, new_b
     expect square.lines.all(line => line.readings.size == survey.shape.readings)
   }
 }
+
+test "what's written reads back the same" {
+  survey = parse(example.replace("unit ohm", each("unit ohm", "bearing 12.5")))
+  expect parse(write(survey)) == survey
+}

@@ -23,6 +23,12 @@ expect_exit 0 "$PROGRAM" clean field.txt --out results
 expect_text out '5 readings'
 expect_text results/readings.csv 'A,2,1,'
 
+# A practice site's survey file gives the same results when it's cleaned like any other.
+expect_exit 0 "$PROGRAM" practice --seed 7 --out site
+expect_text site/truth.svg 'Practice site 7'
+expect_exit 0 "$PROGRAM" clean site/practice.txt --out again
+for file in again/*; do cmp "$file" "site/${file#again/}"; done
+
 expect_exit 2 "$PROGRAM" clean missing --out results
 expect_text err 'no such file or folder'
 
