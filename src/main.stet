@@ -2,6 +2,7 @@
 import cli
 import io
 import system
+import ./cleaning
 import ./picture
 import ./practice
 import ./readings_csv
@@ -51,12 +52,15 @@ fn clean_practice_site(seed: Int, folder: Path) {
   deliver(results, folder)
 }
 
-fn process(survey: Survey) -> Results {
+fn process(entered: Survey) -> Results {
+  cleaned = cleaning.clean(entered)
   Results {
-    summary: survey.readings().size.with_noun("reading", "readings"),
+    summary: entered.readings().size.with_noun("reading", "readings"),
     outputs: [
-      Output { name: "raw.svg", contents: picture.draw(survey, :raw) },
-      Output { name: "readings.csv", contents: readings_csv.write(survey) },
+      Output { name: "plan.svg", contents: picture.draw(cleaned, :plan) },
+      Output { name: "removed.svg", contents: picture.draw(cleaned, :removed) },
+      Output { name: "raw.svg", contents: picture.draw(entered, :raw) },
+      Output { name: "readings.csv", contents: readings_csv.write(cleaned) },
     ],
   }
 }

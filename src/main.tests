@@ -16,12 +16,16 @@ fn with_tool(scene: fn()) {
   scenarios.run(main, autostart: false, files: [("field.txt", small_survey)], scene)
 }
 
-test "saves a picture and a table of the readings" with scenarios {
+test "saves the pictures and a table of the readings" with scenarios {
   with_tool(() => {
-    expect run_command("clean field.txt --out results")
-      == CommandResult { stdout: "5 readings\nSaved raw.svg, readings.csv\n" }
-    expect read_file("results/readings.csv")?.lines().size == 6
-    expect read_file("results/raw.svg")?.ends_with("</svg>\n") == true
+    expect run_command("clean field.txt --out results") == CommandResult {
+      stdout: "5 readings\nSaved plan.svg, removed.svg, raw.svg, readings.csv\n",
+    }
+
+    expect read_file("results/readings.csv")?.lines().last() == "A,2,2,1,1.5,0,yes,7,6,1,1,0,0"
+    for name in ["plan", "removed", "raw"] {
+      expect read_file("results/{name}.svg")?.ends_with("</svg>\n") == true
+    }
   })
 }
 

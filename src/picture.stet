@@ -12,6 +12,7 @@ const longest_side = page_width - 2.0 * margin
 
 pub table View | layer: Layer | caption: Str {
   plan         | :cleaned     | "Cleaned plan"
+  removed      | :removed     | "Everything that was removed"
   raw          | :cleaned     | "Raw readings, as they were entered"
   truth        | :cleaned     | "What really lies under the field"
 }

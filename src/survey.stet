@@ -2,7 +2,7 @@
 //
 // Everything is held as it lies on the plan. A square's first line runs along its top, and each
 // line's readings go from left to right, whichever way it was walked.
-import ./reading { Reading }
+import ./reading { Cause, Reading, Value }
 
 pub type Count = Int where it >= 1
 
@@ -28,6 +28,19 @@ pub fn Line.at(self, position: Int) -> Reading? {
 
   _ = try try @readings.get(position)
   try @readings.get(position - @shift)
+}
+
+// The cleaned value at each position, for making estimates.
+pub fn Line.values(self) -> List<F64?> {
+  List.filled_by(@readings.size, position => @at(position).map(reading => F64(reading.cleaned)))
+}
+
+pub fn Line.remove(edit self, cause: Cause, amount: Value) {
+  claim same_line_entries(self, old self)
+
+  for edit slot in @readings {
+    if edit slot is some(reading) { reading.remove(cause, amount) }
+  }
 }
 
 pub spec fn was_surveyed(line: Line, position: Int) -> Bool {
@@ -59,3 +72,23 @@ pub fn Square.readings(self) -> List<Reading> {
 }
 
 pub fn Survey.readings(self) -> List<Reading> { @squares.flat_map(square => square.readings()) }
+
+// Whether two surveys have the same squares, with the same numbers and blanks entered in each.
+pub spec fn same_entries(a: Survey, b: Survey) -> Bool {
+  a.squares.size == b.squares.size
+    and every index in 0..a.squares.size { same_square_entries(a.squares[index], b.squares[index]) }
+}
+
+pub spec fn same_square_entries(a: Square, b: Square) -> Bool {
+  a.name == b.name
+    and a.column == b.column
+    and a.row == b.row
+    and a.lines.size == b.lines.size
+    and every index in 0..a.lines.size { same_line_entries(a.lines[index], b.lines[index]) }
+}
+
+pub spec fn same_line_entries(a: Line, b: Line) -> Bool {
+  a.readings.size == b.readings.size and every index in 0..a.readings.size {
+    a.readings[index]?.original == b.readings[index]?.original
+  }
+}

@@ -1,0 +1,21 @@
+// Cleans a survey. Other modules only estimate the faults, and this one applies the corrections, so
+// the claims here hold however good or bad those estimates are.
+import ./noise { Noise }
+import ./reading { Value }
+import ./stripes
+import ./survey { Square, Survey, same_entries, same_square_entries }
+
+pub fn clean(entered: Survey) -> Survey {
+  claim same_entries(result, entered)
+
+  noise = Noise.measure(entered)
+  var survey = entered
+  for edit square in survey.squares { remove_stripes(edit square, stripes.find(square, noise)) }
+  survey
+}
+
+fn remove_stripes(edit square: Square, amounts: [Value]) {
+  claim same_square_entries(square, old square)
+
+  for index, edit line in square.lines { line.remove(:stripe, amounts[index]) }
+}

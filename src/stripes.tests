@@ -1,0 +1,32 @@
+import ./sketches { sketch }
+
+fn stripes_in(lines: [Text]) -> List<Value> {
+  survey = sketch(lines)
+  find(survey.squares[0], Noise.measure(survey))
+}
+
+test "finds stripes across a wall" {
+  expect stripes_in(["52 52 72 52", "48 48 68 48", "50 50 70 50"]) == [2, -2, 0]
+}
+
+test "finds stripes on a slope, even in a line that's partly blank" {
+  expect stripes_in(["0 10 20 30", "3 13 23 33", ". . . 30", "0 10 20 30", "0 10 20 30"])
+    == [0, 3, 0, 0, 0]
+}
+
+test "a wall that runs along most of a line isn't a stripe" {
+  plain = "0 0 0 0 0 0 0 0"
+  striped = "2 2 2 2 2 2 2 2"
+  expect stripes_in([plain, striped, "0 9 9 9 9 9 9 0", striped, plain, striped, plain])
+    == [0, 2, 0, 2, 0, 2, 0]
+}
+
+test "a stripe that makes a wall look like plain ground is still a stripe" {
+  wall = "0 0 9 9 0 0"
+  expect stripes_in([wall, wall, "-9 -9 0 0 -9 -9", wall, wall]) == [0, 0, -9, 0, 0]
+}
+
+test "nothing is removed from a blank line, or a line on its own" {
+  expect stripes_in([". .", "4 5", ". ."]) == [0, 0, 0]
+  expect stripes_in([". ."]) == [0]
+}
