@@ -2,6 +2,7 @@
 // the claims here hold however good or bad those estimates are.
 import ./noise { Noise }
 import ./reading { Value }
+import ./seams
 import ./stripes
 import ./survey { Square, Survey, same_entries, same_square_entries }
 
@@ -11,6 +12,10 @@ pub fn clean(entered: Survey) -> Survey {
   noise = Noise.measure(entered)
   var survey = entered
   for edit square in survey.squares { remove_stripes(edit square, stripes.find(square, noise)) }
+
+  offsets = seams.find(survey, noise)
+  for index, edit square in survey.squares { remove_mismatch(edit square, offsets[index]) }
+
   survey
 }
 
@@ -18,4 +23,10 @@ fn remove_stripes(edit square: Square, amounts: [Value]) {
   claim same_square_entries(square, old square)
 
   for index, edit line in square.lines { line.remove(:stripe, amounts[index]) }
+}
+
+fn remove_mismatch(edit square: Square, amount: Value) {
+  claim same_square_entries(square, old square)
+
+  for edit line in square.lines { line.remove(:mismatch, amount) }
 }

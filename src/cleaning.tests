@@ -4,3 +4,8 @@ test "levels the stripes, and keeps the wall" {
   survey = clean(sketch(["52 52 72 52", "48 48 68 .", "50 50 70 50"]))
   expect plan_of(survey) == ["50 50 70 50", "50 50 70 .", "50 50 70 50"]
 }
+
+test "matches striped squares to each other" {
+  survey = clean(sketch(["1 1 9 1 | 11 11 11 11", "3 3 11 3 | 13 13 13 13"]))
+  expect plan_of(survey) == ["7 7 15 7 | 7 7 7 7", "7 7 15 7 | 7 7 7 7"]
+}

@@ -73,6 +73,13 @@ pub fn Square.readings(self) -> List<Reading> {
 
 pub fn Survey.readings(self) -> List<Reading> { @squares.flat_map(square => square.readings()) }
 
+// The index of the square at each column and row that has one.
+pub fn Survey.places(self) -> Map<(Int, Int), Int> {
+  var places = Map<(Int, Int), Int>()
+  for index, square in @squares { places[(square.column, square.row)] = index }
+  places
+}
+
 // Whether two surveys have the same squares, with the same numbers and blanks entered in each.
 pub spec fn same_entries(a: Survey, b: Survey) -> Bool {
   a.squares.size == b.squares.size
