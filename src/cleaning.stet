@@ -3,6 +3,7 @@
 import ./noise { Noise }
 import ./reading { Value }
 import ./seams
+import ./spikes { Spike }
 import ./stripes
 import ./survey { Square, Survey, same_entries, same_square_entries }
 
@@ -15,6 +16,8 @@ pub fn clean(entered: Survey) -> Survey {
 
   offsets = seams.find(survey, noise)
   for index, edit square in survey.squares { remove_mismatch(edit square, offsets[index]) }
+
+  for spike in spikes.find(survey, noise) { remove_spike(edit survey, spike) }
 
   survey
 }
@@ -29,4 +32,12 @@ fn remove_mismatch(edit square: Square, amount: Value) {
   claim same_square_entries(square, old square)
 
   for edit line in square.lines { line.remove(:mismatch, amount) }
+}
+
+fn remove_spike(edit survey: Survey, spike: Spike) {
+  claim same_entries(survey, old survey)
+
+  edit line = survey.squares[spike.square].lines[spike.line]
+  edit reading = line.readings[spike.position] else panic("a spike is a reading")
+  reading.remove(:spike, spike.amount)
 }

@@ -9,3 +9,10 @@ test "matches striped squares to each other" {
   survey = clean(sketch(["1 1 9 1 | 11 11 11 11", "3 3 11 3 | 13 13 13 13"]))
   expect plan_of(survey) == ["7 7 15 7 | 7 7 7 7", "7 7 15 7 | 7 7 7 7"]
 }
+
+test "tames a spike in a striped square" {
+  survey = clean(sketch(["1 1 1 1 1", "5 5 305 5 5", "1 1 1 1 1"]))
+  expect plan_of(survey) == ["1 1 1 1 1", "1 1 1 1 1", "1 1 1 1 1"]
+  expect survey.squares[0].lines[1].at(2).map(reading => (reading.stripe, reading.spike))
+    == (4, 300)
+}

@@ -1,0 +1,189 @@
+// Finds the spikes that scrap iron causes. A spike is much stronger than the site's walls, and ends
+// within a few meters. A wall carries on, so it crosses every ring that's drawn around a reading.
+import ./noise { Noise }
+import ./reading { Value }
+import ./stats
+import ./survey { Survey }
+
+// These are in standard deviations of the noise.
+const least_wall = 4.0
+const least_spike = 8.0
+const least_fringe = 3.0
+
+// A spike is this many times as strong as the walls, and as whatever carries on from it.
+const contrast = 2.0
+
+// Lines haven't been put in step yet, so a wall may carry on this many cells to one side.
+const stagger_allowance = 4
+
+// The amount to remove from one reading. The other fields are indexes.
+pub data Spike { square: Int, line: Int, position: Int, amount: Value }
+
+// A cell of the whole site, counted from its top left corner.
+data Spot { x: Int, y: Int }
+
+// How far a reading is above the ground around it, and how many rings out that carries on for.
+data Bump { height: F64, reach: Int }
+
+// No line may have been shifted yet.
+pub fn find(survey: Survey, noise: Noise) -> List<Spike> {
+  var ground = Ground(survey), spots = find_peaks(ground, survey, noise)
+
+  // With each peak set aside, its fringe stands alone too, and so on outward.
+  var tamed = List<(Spot, F64)>()
+  while spots.pop() is some(spot) {
+    value = ground.at(spot) else continue
+    bump = ground.bump(spot, least_fringe * noise.deviation) else continue
+    if bump.reach == ground.cluster_rings() { continue }
+    tamed.push((spot, value))
+    ground.set_aside(spot)
+    for dy in -1..=1 {
+      for dx in -1..=1 { spots.push(spot.moved(dx, dy)) }
+    }
+  }
+
+  tamed.filter_map(((spot, value)) => {
+    (square, line, position) = ground.locate(spot) else panic("a spike is in a square")
+    amount = noise.correction(value - try ground.beneath(spot, noise))
+    Spike { square, line, position, amount }
+  })
+}
+
+// The readings that are too strong to be this site's walls, with the strongest last.
+fn find_peaks(ground: Ground, survey: Survey, noise: Noise) -> List<Spot> {
+  var heights = List<(Spot, F64)>(), wall_heights = List<F64>()
+  for square in survey.squares {
+    corner = Spot { x: square.column * ground.width, y: square.row * ground.height }
+    for line in 0..ground.height {
+      for position in 0..ground.width {
+        spot = corner.moved(position, line)
+        bump = ground.bump(spot, least_wall * noise.deviation) else continue
+        heights.push((spot, bump.height.abs()))
+        if bump.reach >= ground.rings { wall_heights.push(bump.height.abs()) }
+      }
+    }
+  }
+
+  threshold = max(least_spike * noise.deviation, contrast * (stats.median(wall_heights) else 0.0))
+  heights.retain(((_, height)) => height > threshold)
+  heights.sorted_by(((_, height)) => height).map(((spot, _)) => spot)
+}
+
+fn Spot.moved(self, dx: Int, dy: Int) -> Spot { Spot { x: @x + dx, y: @y + dy } }
+
+// The whole site's values, which can be read across the edges of squares.
+type Ground {
+  places: Map<(Int, Int), Int>,
+  squares: List<List<List<F64?>>>,
+  width: Int,  // of a square, in cells
+  height: Int,
+  rings: Int,       // enough to get clear of one piece of iron. Each is one line further out
+  ring_width: Int,  // how many cells along the line each one adds
+}
+
+fn Ground.new(survey: Survey) -> Ground {
+  shape = survey.shape
+  lines_per_meter = F64(shape.lines) / shape.side
+  Ground {
+    places: survey.places(),
+    squares: survey.squares.map(square => square.lines.map(line => line.values())),
+    width: shape.readings,
+    height: shape.lines,
+    rings: lines_per_meter.ceil().to_int_clamped(2, 4),
+    ring_width: (shape.readings / shape.lines).clamp(1, 4),
+  }
+}
+
+// Enough rings to get clear of two pieces of iron that lie side by side.
+fn Ground.cluster_rings(self) -> Int { 2 * @rings }
+
+fn Ground.locate(self, spot: Spot) -> (Int, Int, Int)? {
+  if spot.x < 0 or spot.y < 0 { return none }
+  (try @places.get((spot.x / @width, spot.y / @height)), spot.y % @height, spot.x % @width)
+}
+
+fn Ground.at(self, spot: Spot) -> F64? {
+  (square, line, position) = try @locate(spot)
+  @squares[square][line][position]
+}
+
+fn Ground.set_aside(edit self, spot: Spot) {
+  (square, line, position) = @locate(spot) else panic("only a reading is set aside")
+  @squares[square][line][position] = none
+}
+
+fn Ground.background(self, spot: Spot) -> F64? {
+  reach = @rings * @ring_width
+  var values = List<F64>()
+  for dy in -@rings..=@rings {
+    for dx in -reach..=reach {
+      if @at(spot.moved(dx, dy)) is some(value) { values.push(value) }
+    }
+  }
+
+  stats.median(values)
+}
+
+// Returns none unless there's a reading here that's at least this far from its background.
+fn Ground.bump(self, spot: Spot, least_height: F64) -> Bump? {
+  value = try @at(spot)
+  background = try @background(spot)
+  height = value - background
+  if height.abs() < least_height { return none }
+
+  for ring in 1..=@cluster_rings() {
+    values = @ring_values(spot, ring) else break
+    if values.all(other => (other - background) / height < 1.0 / contrast) {
+      return Bump { height, reach: ring - 1 }
+    }
+  }
+
+  Bump { height, reach: @cluster_rings() }
+}
+
+// Returns none if nothing was surveyed along the ring's top or bottom. A wall could cross the whole
+// of such a narrow strip without meeting the ring.
+fn Ground.ring_values(self, spot: Spot, ring: Int) -> List<F64>? {
+  reach = ring * @ring_width
+  var values = List<F64>()
+  for dx in -reach - stagger_allowance..=reach + stagger_allowance {
+    for dy in [-ring, ring] {
+      if @at(spot.moved(dx, dy)) is some(value) { values.push(value) }
+    }
+  }
+
+  if values.is_empty() { return none }
+
+  for dy in 1 - ring..ring {
+    for distance in reach - @ring_width + 1..=reach {
+      for dx in [-distance, distance] {
+        if @at(spot.moved(dx, dy)) is some(value) { values.push(value) }
+      }
+    }
+  }
+
+  values
+}
+
+// What a reading that was set aside would have been without its iron. That's the background, unless
+// a wall goes in at one side and comes out at the other.
+fn Ground.beneath(self, spot: Spot, noise: Noise) -> F64? {
+  background = try @background(spot)
+  var wall = 0.0
+  for (dx, dy) in [(1, 0), (0, 1), (1, 1), (1, -1)] {
+    before = (@first_beyond(spot, -dx, -dy) else continue) - background
+    after = (@first_beyond(spot, dx, dy) else continue) - background
+    weaker = if before.abs() < after.abs() { before } else { after }
+    if before * after > 0.0 and weaker.abs() > wall.abs() { wall = weaker }
+  }
+
+  if wall.abs() >= least_wall * noise.deviation { background + wall } else { background }
+}
+
+fn Ground.first_beyond(self, spot: Spot, dx: Int, dy: Int) -> F64? {
+  for steps in 1..=2 * @rings * if dy == 0 { @ring_width } else { 1 } {
+    if @at(spot.moved(dx * steps, dy * steps)) is some(value) { return value }
+  }
+
+  none
+}

@@ -1,0 +1,49 @@
+import ./sketches { sketch }
+
+const plain = "0 0 0 0 0 0 0 0"
+const wall = "0 0 9 0 0 0 0 0"
+
+// Each spike's square, line and position, and the amount to remove.
+fn spikes_in(lines: [Text]) -> List<(Int, Int, Int, Value)> {
+  survey = sketch(lines)
+  found = find(survey, Noise.measure(survey))
+  found.map(spike => (spike.square, spike.line, spike.position, spike.amount)).sorted()
+}
+
+test "tames both sides of a spike, and its fringe" {
+  expect spikes_in([plain, "0 0 0 0 -70 0 0 0", "0 0 0 3 200 150 0 0", plain, plain])
+    == [(0, 1, 4, -70), (0, 2, 3, 3), (0, 2, 4, 200), (0, 2, 5, 150)]
+}
+
+test "iron on a wall doesn't leave a hole in it" {
+  expect spikes_in([wall, wall, wall, "0 0 209 0 0 0 0 0", wall, wall, wall]) == [(0, 3, 2, 200)]
+}
+
+test "a thin wall isn't a spike, whichever way it runs" {
+  expect spikes_in([plain, plain, "0 0 90 90 90 90 0 0", plain, plain]).is_empty()
+  expect spikes_in([plain, wall, wall, wall, plain]).is_empty()
+  expect spikes_in([wall, "0 0 0 9 0 0 0 0", "0 0 0 0 9 0 0 0", plain]).is_empty()
+}
+
+test "a wall across a narrow strip isn't a spike" { expect spikes_in([wall, wall]).is_empty() }
+
+test "a wall that's out of step isn't a row of spikes" {
+  late = "0 0 0 0 0 9 0 0"
+  expect spikes_in([wall, late, wall, late, wall, late]).is_empty()
+}
+
+test "a pillar that's no stronger than the walls isn't a spike" {
+  expect spikes_in([wall, wall, "0 0 9 0 0 0 11 0", wall, wall]).is_empty()
+}
+
+test "finds a spike that lies across two squares, and one beside unsurveyed ground" {
+  quiet = "0 0 0 0 | 0 0 0 0"
+  expect spikes_in([quiet, "0 0 0 90 | 80 0 0 0", quiet, quiet, ". . 0 0 | 0 0 . -60"])
+    == [(0, 1, 3, 90), (1, 1, 0, 80), (1, 4, 3, -60)]
+}
+
+test "a few spikes don't pass for a wall by lying in a row" {
+  iron = "0 0 9 0 0 0 90 0"
+  expect spikes_in([wall, wall, iron, iron, iron, wall, wall, wall])
+    == [(0, 2, 6, 90), (0, 3, 6, 90), (0, 4, 6, 90)]
+}
