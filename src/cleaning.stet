@@ -1,14 +1,19 @@
 // Cleans a survey. Other modules only estimate the faults, and this one applies the corrections, so
 // the claims here hold however good or bad those estimates are.
+import ./agreement { every_shift_helps }
 import ./noise { Noise }
 import ./reading { Value }
 import ./seams
 import ./spikes { Spike }
+import ./stagger
 import ./stripes
 import ./survey { Square, Survey, same_entries, same_square_entries }
 
-pub fn clean(entered: Survey) -> Survey {
+pub const default_max_shift = 4
+
+pub fn clean(entered: Survey, max_shift: Size = default_max_shift) -> Survey {
   claim same_entries(result, entered)
+  claim every square in result.squares { every_shift_helps(square) }
 
   noise = Noise.measure(entered)
   var survey = entered
@@ -18,6 +23,11 @@ pub fn clean(entered: Survey) -> Survey {
   for index, edit square in survey.squares { remove_mismatch(edit square, offsets[index]) }
 
   for spike in spikes.find(survey, noise) { remove_spike(edit survey, spike) }
+
+  // This comes last, so that a shift is judged by the very values that are drawn.
+  for edit square in survey.squares {
+    shift_lines(edit square, stagger.find(square, noise, max_shift))
+  }
 
   survey
 }
@@ -40,4 +50,12 @@ fn remove_spike(edit survey: Survey, spike: Spike) {
   edit line = survey.squares[spike.square].lines[spike.line]
   edit reading = line.readings[spike.position] else panic("a spike is a reading")
   reading.remove(:spike, spike.amount)
+}
+
+fn shift_lines(edit square: Square, shifts: [Int]) {
+  claim same_square_entries(square, old square)
+  claim every_shift_helps(square)
+
+  for index, edit line in square.lines { line.shift = shifts[index] }
+  agreement.undo_unhelpful_shifts(edit square)
 }

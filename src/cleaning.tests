@@ -16,3 +16,9 @@ test "tames a spike in a striped square" {
   expect survey.squares[0].lines[1].at(2).map(reading => (reading.stripe, reading.spike))
     == (4, 300)
 }
+
+test "puts a striped line back in step, and leaves a gap where it was" {
+  wall = "0 0 9 0 0 0 0 0"
+  survey = clean(sketch([wall, wall, "3 3 3 3 12 3 3 3", wall, wall]))
+  expect plan_of(survey) == [wall, wall, "0 0 9 0 0 0 . .", wall, wall]
+}
