@@ -1,13 +1,13 @@
 // Draws a survey as an SVG picture, with a title, a key, a scale bar and a north arrow.
 import markup
 import ./shading { Cell, Layer, Scale, barley, darkest, gap_color }
-import ./survey { Shape, Square, Survey }
+import ./survey { Line, Shape, Square, Survey }
 
 // These are in pixels.
 const page_width = 1040.0
 const margin = 40.0
 const header_height = 96.0
-const footer_height = 112.0
+const footer_height = 104.0
 const longest_side = page_width - 2.0 * margin
 
 pub table View | layer: Layer | caption: Str {
@@ -24,6 +24,7 @@ pub fn draw(survey: Survey, view: View) -> Text {
   height = side * F64(survey.rows)
   page_height = pixels(header_height + height + footer_height)
   squares = survey.squares.map(square => draw_square(square, survey.shape, side, scale))
+  notes = if view is :removed { annotations(survey, side) } else { [] }
   page: Html = """
     <svg xmlns="http://www.w3.org/2000/svg" width="{pixels(page_width)}" height="{page_height}"
       viewBox="0 0 {pixels(page_width)} {page_height}" font-family="Georgia, serif" font-size="14">
@@ -38,12 +39,12 @@ pub fn draw(survey: Survey, view: View) -> Text {
     <g transform="translate({pixels(page_width - margin - 20.0)} 50)">{north_arrow(survey.bearing)}</g>
     <g transform="translate({pixels((page_width - width) / 2.0)} {pixels(header_height)})">
     <rect width="{pixels(width)}" height="{pixels(height)}" fill="url(#barley)"/>
-    {squares}
+    {squares}{notes}
     <rect width="{pixels(width)}" height="{pixels(height)}" fill="none" stroke="#333"/>
     </g>
     <g transform="translate({pixels(margin)} {pixels(header_height + height + 24.0)})">
     {shade_key(scale, survey.unit)}
-    <g transform="translate(320 0)">{blank_key()}</g>
+    <g transform="translate(340 0)">{symbol_key(survey, view)}</g>
     <g transform="translate({pixels(longest_side)} 0)">{scale_bar(side / survey.shape.side)}</g>
     </g>
     </svg>
@@ -87,6 +88,45 @@ fn draw_square(square: Square, shape: Shape, side: F64, scale: Scale) -> Html {
     """
 }
 
+// Outlines and names the squares, and marks each line that was shifted.
+fn annotations(survey: Survey, side: F64) -> List<Html> {
+  survey.squares.map(square => {
+    var arrows = List<Html>()
+    for index, line in square.lines {
+      if line.shift != 0 { arrows.push(shift_arrow(line, index, survey.shape, side)) }
+    }
+
+    size = min(16.0, side / 5.0)
+    """
+      <g transform="translate({pixels(side * F64(square.column))} {pixels(side * F64(square.row))})">
+      <rect width="{pixels(side)}" height="{pixels(side)}" fill="none" stroke="#333" stroke-width="0.5"/>
+      {arrows}
+      <text x="{pixels(side / 2.0)}" y="{pixels(size * 1.2)}" font-size="{pixels(size)}"
+        text-anchor="middle" stroke="#fff" stroke-width="3" paint-order="stroke">{square.name}</text>
+      </g>
+      """
+  })
+}
+
+// Points the way that the line moved, from the end of its readings that left a gap.
+fn shift_arrow(line: Line, index: Int, shape: Shape, side: F64) -> Html {
+  values = line.values()
+  first = values.find_where(value => value is not none) else return ""
+  last = values.find_last_where(value => value is not none) else return ""
+  gap_edge = if line.shift > 0 { first } else { last + 1 }
+  x = side * F64(gap_edge) / F64(shape.readings)
+  y = side * (F64(index) + 0.5) / F64(shape.lines)
+  arrowhead(x, y, F64(line.shift.sign()) * (side / F64(shape.lines)).clamp(3.0, 14.0))
+}
+
+// Points to the left if its size is negative.
+fn arrowhead(x: F64, y: F64, size: F64) -> Html {
+  """
+    <path class="shift" transform="translate({pixels(x)} {pixels(y)}) scale({pixels(size)})"
+      d="M0 -0.5L1.3 0L0 0.5z"/>
+    """
+}
+
 // The first line runs to the right, so north is at the top when its bearing is 90.
 fn north_arrow(bearing: F64) -> Html {
   """
@@ -106,20 +146,39 @@ fn shade_key(scale: Scale, unit: Str) -> Html {
 
   // Gives enough decimals to tell the ends of the scale apart.
   decimals = (2.0 - (scale.high - scale.low).log10().floor()).to_int_clamped(0, 6)
+  labels: List<Html> = List.filled_by(5, quarter => {
+    shade = quarter * darkest / 4
+    label = scale.value(shade).to_fixed(decimals)
+    "<text x=\"{shade * 4 + 2}\" y=\"34\" text-anchor=\"middle\" font-size=\"12\">{label}</text>"
+  })
+
   width = (darkest + 1) * 4
   """
     <g shape-rendering="crispEdges">{swatches}</g>
     <rect width="{width}" height="14" fill="none" stroke="#333"/>
-    <text y="34">{scale.low.to_fixed(decimals)}</text>
-    <text x="{width / 2}" y="34" text-anchor="middle">{unit}</text>
-    <text x="{width}" y="34" text-anchor="end">{scale.high.to_fixed(decimals)}</text>
+    {labels}
+    <text x="{width / 2}" y="54" text-anchor="middle">{unit}</text>
     """
 }
 
-fn blank_key() -> Html {
+fn symbol_key(survey: Survey, view: View) -> List<Html> {
+  var entries: List<Html> = [swatch(0, "url(#barley)", "not surveyed")]
+  if survey.squares.any(square => square.lines.any(line => line.shift != 0)) {
+    entries.push(swatch(22, gap_color.hex(), "gap left by a shifted line"))
+    if view is :removed {
+      entries.push(
+        "{arrowhead(5.0, 51.0, 10.0)}<text x=\"30\" y=\"56\">the way that it was shifted</text>"
+      )
+    }
+  }
+
+  entries
+}
+
+fn swatch(y: Int, fill: Str, label: Str) -> Html {
   """
-    <rect width="22" height="14" fill="url(#barley)" stroke="#333"/>
-    <text x="30" y="12">not surveyed</text>
+    <rect y="{y}" width="22" height="14" fill="{fill}" stroke="#333"/>
+    <text x="30" y="{y + 12}">{label}</text>
     """
 }
 

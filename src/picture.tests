@@ -73,3 +73,22 @@ test "north is to the right if the first line was walked northward" {
 }
 
 expect [19.0, 20.0, 99.0].map(limit => round_length(limit)) == [10.0, 20.0, 50.0]
+
+test "the picture of what was removed marks a shifted line, and names its square" {
+  var survey = survey_file.parse(small_survey)
+  expect not draw(survey, :removed).contains("shift")
+
+  survey.squares[0].lines[0].shift = -1
+  svg = draw(survey, :removed)
+  expect svg.contains(`<path class="shift" transform="translate(320 120) scale(-14)"`)
+  expect svg.contains(">A</text>") and svg.contains("gap left by a shifted line")
+  expect not draw(survey, :plan).contains(`class="shift"`)
+}
+
+test "the picture of what was removed is red where readings were lowered, and blue where raised" {
+  var survey = survey_file.parse(small_survey)
+  survey.squares[0].lines[0].remove(:stripe, 3)
+  survey.squares[0].lines[1].remove(:stripe, -3)
+  colors = painted_cells(draw(survey, :removed))
+  expect colors.get((0, 0)) == "#cd7883" and colors.get((0, 1)) == "#7a95c7"
+}

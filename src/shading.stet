@@ -30,7 +30,9 @@ pub fn Scale.fit(survey: Survey, layer: Layer) -> Scale {
   for tail in [0.005, 0.0] {
     low = stats.quantile(values, tail) else break
     high = stats.quantile(values, 1.0 - tail) else break
-    reach = max(low.abs(), high.abs())
+
+    // The strongest colors are kept for spikes, so that they stand out from the stripes.
+    reach = 3.0 * max(low.abs(), high.abs())
     if layer is :removed and reach > 0.0 { return Scale { layer, low: -reach, high: reach } }
     if low < high { return Scale { layer, low, high } }
   }
@@ -49,6 +51,17 @@ fn Scale.shade(self, value: F64) -> Shade {
   }
 
   ((stretched + 1.0) / 2.0 * F64(darkest)).round().to_int_clamped(0, darkest)
+}
+
+// The value that's drawn in this shade.
+pub fn Scale.value(self, shade: Shade) -> F64 {
+  stretched = F64(shade) / F64(darkest) * 2.0 - 1.0
+  linear = match @layer {
+    :cleaned => stretched
+    :removed => stretched * stretched.abs()
+  }
+
+  @low + (linear + 1.0) / 2.0 * (@high - @low)
 }
 
 pub fn Scale.cell(self, line: Line, position: Int) -> Cell {

@@ -31,3 +31,8 @@ test "blank ground is much greener than it is blue, unlike any reading" {
   color = each(barley, gap_color)
   expect color.green >= color.blue + 40
 }
+
+test "the key's values get the shades that they label" (layer: Layer, shade: Shade) {
+  scale = Scale { layer, low: -8.0, high: 8.0 }
+  expect scale.shade(scale.value(shade)) == shade
+}
