@@ -6,6 +6,7 @@ import ./cleaning
 import ./picture
 import ./practice
 import ./readings_csv
+import ./summary
 import ./survey { Survey }
 import ./survey_file
 
@@ -55,7 +56,7 @@ fn clean_practice_site(seed: Int, folder: Path) {
 fn process(entered: Survey) -> Results {
   cleaned = cleaning.clean(entered)
   Results {
-    summary: entered.readings().size.with_noun("reading", "readings"),
+    summary: summary.write(cleaned),
     outputs: [
       Output { name: "plan.svg", contents: picture.draw(cleaned, :plan) },
       Output { name: "removed.svg", contents: picture.draw(cleaned, :removed) },

@@ -19,7 +19,15 @@ fn with_tool(scene: fn()) {
 test "saves the pictures and a table of the readings" with scenarios {
   with_tool(() => {
     expect run_command("clean field.txt --out results") == CommandResult {
-      stdout: "5 readings\nSaved plan.svg, removed.svg, raw.svg, readings.csv\n",
+      stdout: """
+        Survey: 5 readings in 1 square
+
+        square  largest stripe  mismatch  readings tamed  lines shifted
+        A                    1         0               0              0
+
+        Saved plan.svg, removed.svg, raw.svg, readings.csv
+
+        """,
     }
 
     expect read_file("results/readings.csv")?.lines().last() == "A,2,2,1,1.5,0,yes,7,6,1,1,0,0"
