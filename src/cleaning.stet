@@ -11,20 +11,31 @@ import ./survey { Square, Survey, same_entries, same_square_entries }
 
 pub const default_max_shift = 4
 
-pub fn clean(entered: Survey, max_shift: Size = default_max_shift) -> Survey {
+pub type Step = stripes | squares | spikes | stagger
+
+pub data Options { skipped: List<Step> = [], max_shift: Size = default_max_shift }
+
+pub fn clean(entered: Survey, options: Options = Options {}) -> Survey {
   claim same_entries(result, entered)
   claim every square in result.squares { every_shift_helps(square) }
 
   noise = Noise.measure(entered)
   var survey = entered
-  for edit square in survey.squares { remove_stripes(edit square, stripes.find(square, noise)) }
+  if not options.skipped.has(:stripes) {
+    for edit square in survey.squares { remove_stripes(edit square, stripes.find(square, noise)) }
+  }
 
-  offsets = seams.find(survey, noise)
-  for index, edit square in survey.squares { remove_mismatch(edit square, offsets[index]) }
+  if not options.skipped.has(:squares) {
+    offsets = seams.find(survey, noise)
+    for index, edit square in survey.squares { remove_mismatch(edit square, offsets[index]) }
+  }
 
-  for spike in spikes.find(survey, noise) { remove_spike(edit survey, spike) }
+  if not options.skipped.has(:spikes) {
+    for spike in spikes.find(survey, noise) { remove_spike(edit survey, spike) }
+  }
 
   // This comes last, so that a shift is judged by the very values that are drawn.
+  max_shift = if options.skipped.has(:stagger) { 0 } else { options.max_shift }
   for edit square in survey.squares {
     shift_lines(edit square, stagger.find(square, noise, max_shift))
   }

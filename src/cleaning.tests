@@ -22,3 +22,16 @@ test "puts a striped line back in step, and leaves a gap where it was" {
   survey = clean(sketch([wall, wall, "3 3 3 3 12 3 3 3", wall, wall]))
   expect plan_of(survey) == [wall, wall, "0 0 9 0 0 0 . .", wall, wall]
 }
+
+test "a step that's skipped changes nothing, and the others still work" (skipped: Step) {
+  wall = "0 0 9 0 0 0 0 0 | 5 5 5 5 5 5 5 5"
+  late = "0 0 0 0 9 0 0 0 | 5 5 5 5 5 5 5 5"
+  striped = "1 1 10 1 1 1 1 1 | 5 5 5 5 99 5 5 5"
+  survey = clean(sketch([wall, wall, late, wall, striped, wall]), Options { skipped: [skipped] })
+
+  readings = survey.readings()
+  expect readings.all(reading => reading.stripe == 0) == (skipped is :stripes)
+  expect readings.all(reading => reading.mismatch == 0) == (skipped is :squares)
+  expect readings.all(reading => reading.spike == 0) == (skipped is :spikes)
+  expect survey.squares[0].lines.all(line => line.shift == 0) == (skipped is :stagger)
+}

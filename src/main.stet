@@ -16,7 +16,9 @@ type Command =
   | practice(Practice)              // invent a site, survey it badly, and clean that
 
 data Clean {
-  out: cli.File,  // the folder to save the results in
+  out: cli.File,                                 // the folder to save the results in
+  skip: List<cleaning.Step>,                     // leave a step out
+  max_shift: Size = cleaning.default_max_shift,  // the most readings that a line may be moved by
 }
 
 data Practice {
@@ -25,7 +27,7 @@ data Practice {
 }
 
 Command is cli.Cli
-Clean is cli.Cli { out as "-o --out FOLDER" }
+Clean is cli.Cli { out as "-o --out FOLDER", skip as "--skip STEP" }
 Practice is cli.Cli { out as "-o --out FOLDER" }
 
 // The ways that a run can fail. Each one holds the message for the user.
@@ -34,27 +36,27 @@ type Failure = bad_survey(Text) | read_failed(Text) | would_overwrite(Text) | wr
 data Output { name: Text, contents: Text }
 data Results { summary: Text, outputs: List<Output> }
 
-fn clean_file(path: Path, folder: Path) {
+fn clean_file(path: Path, options: cleaning.Options, folder: Path) {
   contents = io.read(path) catch e { fail Failure.read_failed("{e}") }
   survey = survey_file.parse(contents) catch e {
     fail Failure.bad_survey("line {e.line_number}: {e.message}")
   }
 
-  results = process(survey)
+  results = process(survey, options)
   refuse_to_overwrite(path, results.outputs, folder)
   deliver(results, folder)
 }
 
 fn clean_practice_site(seed: Int, folder: Path) {
   site = practice.invent(seed)
-  var results = process(site.survey)
+  var results = process(site.survey, cleaning.Options {})
   results.outputs.push(Output { name: "practice.txt", contents: survey_file.write(site.survey) })
   results.outputs.push(Output { name: "truth.svg", contents: picture.draw(site.truth, :truth) })
   deliver(results, folder)
 }
 
-fn process(entered: Survey) -> Results {
-  cleaned = cleaning.clean(entered)
+fn process(entered: Survey, options: cleaning.Options) -> Results {
+  cleaned = cleaning.clean(entered, options)
   Results {
     summary: summary.write(cleaned),
     outputs: [
@@ -92,7 +94,10 @@ fn deliver(results: Results, folder: Path) {
 
 fn run(command: Command) {
   match command {
-    :clean(file, options) => clean_file(file.path(), options.out.path())
+    :clean(file, clean) => {
+      options = cleaning.Options { skipped: clean.skip, max_shift: clean.max_shift }
+      clean_file(file.path(), options, clean.out.path())
+    }
     :practice(options) => clean_practice_site(options.seed, options.out.path())
   }
 }

@@ -37,6 +37,27 @@ test "saves the pictures and a table of the readings" with scenarios {
   })
 }
 
+test "leaves out the steps that it's told to" with scenarios {
+  with_tool(() => {
+    expect run_command("clean field.txt -o results --skip stripes --skip spikes").exit_code == 0
+    expect read_file("results/readings.csv")?.lines().last() == "A,2,2,1,1.5,0,yes,7,7,0,0,0,0"
+    expect run_command("clean field.txt -o results --skip walls").exit_code == 2
+  })
+}
+
+test "shifts a line no further than it's told to" with scenarios {
+  with_tool(() => {
+    wall = "0 0 0 0 9 0 0 0 0"
+    lines = "{wall}\n0 0 9 0 0 0 0 0 0\n{wall}"
+    write_file("late.txt", "side 3\nlines 3\nreadings 9\nlayout\nA\nsquare A\n{lines}")
+    expect run_command("clean late.txt -o moved --max-shift 2").exit_code == 0
+    expect read_file("moved/readings.csv")?.contains("A,2,3,1.5,1.5,-2,yes,9,9,0") == true
+    expect run_command("clean late.txt -o fixed --max-shift 0").exit_code == 0
+    expect read_file("fixed/readings.csv")?.contains("A,2,3,2.1667,1.5,0,yes,9,9,0") == true
+    expect run_command("clean late.txt -o moved --max-shift=-1").exit_code == 2
+  })
+}
+
 test "never overwrites the survey file" with scenarios {
   with_tool(() => {
     write_file("readings.csv", small_survey)
