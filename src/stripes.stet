@@ -7,8 +7,10 @@ import ./survey { Square }
 // How many lines on each side show what a line should look like.
 const neighborhood = 4
 
-// A line that's mostly wall still needs one reading in this many to be plain ground.
-const least_ground_share = 6
+// A line is plain if this much of it is at one level, and it needs at least the smaller share to be
+// ground if the rest is wall.
+const plain_share = 0.75
+const least_ground_share = 0.15
 
 // Returns the amount to remove from each line, to bring it to the square's usual level.
 pub fn find(square: Square, noise: Noise) -> List<Value> {
@@ -49,27 +51,47 @@ fn ground_levels(lines: [List<F64>], noise: Noise) -> List<F64?> {
 
   // An instrument reads differently each way, so a line is compared with those that go its way.
   for first in 0..2 {
-    var alike = List<F64>()
+    var all_levels = List<F64>(), plain_levels = List<F64>()
     for index in first..lines.size by 2 {
-      if levels[index] is some(level) { alike.push(level) }
+      level = levels[index] else continue
+      all_levels.push(level)
+      if share_at(lines[index], level, noise) >= plain_share { plain_levels.push(level) }
     }
 
-    expected = stats.median(alike) else continue
-    tolerance = 3.0 * ((stats.spread(alike) else continue) + noise.deviation)
+    norm = Norm.of(if plain_levels.size >= 2 { plain_levels } else { all_levels }) else continue
     for index in first..lines.size by 2 {
-      if levels[index] is some(level) and (level - expected).abs() > tolerance {
-        levels[index] = ground_beside_wall(lines[index], expected, tolerance, noise) else level
-      }
+      level = levels[index] else continue
+      levels[index] = ground_beside_wall(lines[index], level, norm, noise) else level
     }
   }
 
   levels
 }
 
-// A line that runs along a wall reads mostly wall, and leveling by that would erase it. This finds
-// the line's level from the part that reads as expected, if there's enough of it.
-fn ground_beside_wall(values: [F64], expected: F64, tolerance: F64, noise: Noise) -> F64? {
-  plausible = values.filter(value => (value - expected).abs() <= tolerance)
-  if plausible.size * least_ground_share < values.size { return none }
-  stats.nearest_cluster(values, try stats.median(plausible), noise.deviation)
+// The usual level of some lines, and how much their stripes vary.
+data Norm { level: F64, spread: F64 }
+
+fn Norm.of(levels: [F64]) -> Norm? {
+  Norm { level: try stats.median(levels), spread: try stats.spread(levels) }
+}
+
+fn Norm.is_far_from(self, level: F64, noise: Noise) -> Bool {
+  (level - @level).abs() > 2.0 * (@spread + noise.deviation)
+}
+
+// The fraction of the values that noise could have carried away from this level.
+fn share_at(values: [F64], level: F64, noise: Noise) -> F64 {
+  F64(values.count(value => (value - level).abs() <= 2.0 * noise.deviation)) / F64(values.size)
+}
+
+// A line that runs along a wall or over a floor reads mostly that, and leveling by it would erase
+// it. So if the line's level is far from the norm, this looks for a distinct part that's close.
+fn ground_beside_wall(values: [F64], level: F64, norm: Norm, noise: Noise) -> F64? {
+  if not norm.is_far_from(level, noise) { return none }
+  closest = try values.min_by(value => (value - norm.level).abs())
+  ground = stats.nearest_cluster(values, closest, noise.deviation)
+  is_distinct = (ground - level).abs() > 3.0 * noise.deviation
+  is_close = (ground - norm.level).abs() < (level - norm.level).abs() / 2.0
+  is_enough = share_at(values, ground, noise) >= least_ground_share
+  if is_distinct and is_close and is_enough { ground } else { none }
 }

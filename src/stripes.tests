@@ -21,6 +21,18 @@ test "a wall that runs along most of a line isn't a stripe" {
     == [0, 2, 0, 2, 0, 2, 0]
 }
 
+test "a floor that covers most of a square isn't a stripe" {
+  plain = "0 0 0 0 0 0 0 0"
+  floor = "0 6 6 6 6 6 0 0"
+  expect stripes_in([plain, plain, plain, plain, floor, floor, floor, floor, floor, floor])
+    .all(stripe => stripe == 0)
+}
+
+test "a faint wall along a line isn't a stripe, even among other stripes" {
+  lines: List<Text> = [0, 0, 1, 1, -1, -1, 0, 0, 1, 1].map(level => "{level} ".repeat(8))
+  expect stripes_in(lines + ["0 0 0 5 5 5 5 5"]).last() == 0
+}
+
 test "a stripe that makes a wall look like plain ground is still a stripe" {
   wall = "0 0 9 9 0 0"
   expect stripes_in([wall, wall, "-9 -9 0 0 -9 -9", wall, wall]) == [0, 0, -9, 0, 0]
