@@ -22,7 +22,8 @@ pub fn clean(entered: Survey, options: Options = Options {}) -> Survey {
   noise = Noise.measure(entered)
   var survey = entered
   if not options.skipped.has(:stripes) {
-    for edit square in survey.squares { remove_stripes(edit square, stripes.find(square, noise)) }
+    amounts = stripes.find(survey, noise)
+    for index, edit square in survey.squares { remove_stripes(edit square, amounts[index]) }
   }
 
   if not options.skipped.has(:squares) {

@@ -2,7 +2,7 @@ import ./sketches { sketch }
 
 fn stripes_in(lines: [Text]) -> List<Value> {
   survey = sketch(lines)
-  find(survey.squares[0], Noise.measure(survey))
+  find(survey, Noise.measure(survey))[0]
 }
 
 test "finds stripes across a wall" {
@@ -31,6 +31,20 @@ test "a floor that covers most of a square isn't a stripe" {
 test "a faint wall along a line isn't a stripe, even among other stripes" {
   lines: List<Text> = [0, 0, 1, 1, -1, -1, 0, 0, 1, 1].map(level => "{level} ".repeat(8))
   expect stripes_in(lines + ["0 0 0 5 5 5 5 5"]).last() == 0
+}
+
+test "a wall along a whole line is kept if it carries on into another square" {
+  plain = "0 0 0 0 0 0 0 0"
+  across = "{plain} | {plain} | {plain}"
+  full = "9 9 9 9 9 9 9 9"
+  wall = each("{full} | 9 9 9 0 0 0 0 0 | {plain}", "0 0 0 0 0 9 9 9 | {full} | {full}")
+  survey = sketch([across, across, wall, across, across])
+  expect find(survey, Noise.measure(survey)).all(square => square.all(stripe => stripe == 0))
+
+  // Without that, it's a stripe, even if a wall crosses the next square at its edge.
+  crossed = "{plain} | 9 9 9 0 0 0 0 0"
+  expect stripes_in([crossed, crossed, "{full} | 9 9 9 0 0 0 0 0", crossed, crossed])
+    == [0, 0, 9, 0, 0]
 }
 
 test "a stripe that makes a wall look like plain ground is still a stripe" {
