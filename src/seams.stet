@@ -71,7 +71,7 @@ fn find_seams(survey: Survey, noise: Noise) -> List<List<Seam>> {
       neighbor = places.get((square.column + right, square.row + down)) else continue
       before = transects(square, is_downward: down == 1)
       after = transects(survey.squares[neighbor], is_downward: down == 1)
-      steps = edge_steps(before, after)
+      steps = edge_steps(before, after, noise)
       step = stats.typical(steps, noise.deviation) else continue
       seams[index].push(Seam { neighbor, step, weight: F64(steps.size) })
       seams[neighbor].push(Seam { neighbor: index, step: -step, weight: F64(steps.size) })
@@ -91,24 +91,24 @@ fn transects(square: Square, is_downward: Bool) -> List<List<F64?>> {
 // The step across the seam in each transect that has readings on both sides. It looks several cells
 // deep, so that a wall along the edge isn't taken for a step, and allows for the ground's own
 // slope.
-fn edge_steps(before: [List<F64?>], after: [List<F64?>]) -> List<F64> {
+fn edge_steps(before: [List<F64?>], after: [List<F64?>], noise: Noise) -> List<F64> {
   length = before[0].size
   depth = min(max(5, length / 8), length)
   slope = shared_slope(before, after)
   stats.differences(
-    after.map(values => level_at_seam(values[..depth], 0, slope)),
-    before.map(values => level_at_seam(values[length - depth..], -depth, slope)),
+    after.map(values => level_at_seam(values[..depth], 0, slope, noise)),
+    before.map(values => level_at_seam(values[length - depth..], -depth, slope, noise)),
   )
 }
 
 // `first` is the position of the first value, counting from the seam.
-fn level_at_seam(values: [F64?], first: Int, slope: F64) -> F64? {
+fn level_at_seam(values: [F64?], first: Int, slope: F64, noise: Noise) -> F64? {
   var levels = List<F64>()
   for index, slot in values {
     if slot is some(value) { levels.push(value - slope * F64(first + index)) }
   }
 
-  stats.median(levels)
+  stats.typical(levels, noise.deviation)
 }
 
 // How much the ground rises with each cell, measured over half a square.

@@ -12,9 +12,6 @@ const neighborhood = 4
 const plain_share = 0.75
 const least_ground_share = 0.15
 
-// How many readings at the end of a line show whether a wall runs off it.
-const end_length = 5
-
 data Leveled { lines: List<List<F64?>>, levels: List<F64?> }
 
 // Returns the amount to remove from each line of each square, to bring it to the square's usual
@@ -91,6 +88,7 @@ fn carries_on(
 
     // A slope or a crossing wall raises the lines around this one too, so it doesn't count.
     line = square.lines[index]
+    end_length = max(5, line.size / 5)
     profile = shared_profile(square.lines, square.levels, index)
     end = if direction > 0 {
       stats.differences(line.first_items(end_length), profile.first_items(end_length))
@@ -131,7 +129,9 @@ fn ground_levels(lines: [List<F64>], noise: Noise) -> List<F64?> {
     for index in first..lines.size by 2 {
       level = levels[index] else continue
       all_levels.push(level)
-      if share_at(lines[index], level, noise) >= plain_share { plain_levels.push(level) }
+      if stats.share_near(lines[index], level, noise.deviation) >= plain_share {
+        plain_levels.push(level)
+      }
     }
 
     norm = Norm.of(if plain_levels.size >= 2 { plain_levels } else { all_levels }) else continue
@@ -155,11 +155,6 @@ fn Norm.is_far_from(self, level: F64, noise: Noise) -> Bool {
   (level - @level).abs() > 2.0 * (@spread + noise.deviation)
 }
 
-// The fraction of the values that noise could have carried away from this level.
-fn share_at(values: [F64], level: F64, noise: Noise) -> F64 {
-  F64(values.count(value => (value - level).abs() <= 2.0 * noise.deviation)) / F64(values.size)
-}
-
 // A line that runs along a wall or over a floor reads mostly that, and leveling by it would erase
 // it. So if the line's level is far from the norm, this looks for a distinct part that's close.
 fn ground_beside_wall(values: [F64], level: F64, norm: Norm, noise: Noise) -> F64? {
@@ -168,6 +163,6 @@ fn ground_beside_wall(values: [F64], level: F64, norm: Norm, noise: Noise) -> F6
   ground = stats.nearest_cluster(values, closest, noise.deviation)
   is_distinct = (ground - level).abs() > 3.0 * noise.deviation
   is_close = (ground - norm.level).abs() < (level - norm.level).abs() / 2.0
-  is_enough = share_at(values, ground, noise) >= least_ground_share
+  is_enough = stats.share_near(values, ground, noise.deviation) >= least_ground_share
   if is_distinct and is_close and is_enough { ground } else { none }
 }
