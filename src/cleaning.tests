@@ -1,3 +1,4 @@
+import ./practice
 import ./sketches { plan_of, sketch }
 
 test "levels the stripes, and keeps the wall" {
@@ -34,4 +35,66 @@ test "a step that's skipped changes nothing, and the others still work" (skipped
   expect readings.all(reading => reading.mismatch == 0) == (skipped is :squares)
   expect readings.all(reading => reading.spike == 0) == (skipped is :spikes)
   expect survey.squares[0].lines.all(line => line.shift == 0) == (skipped is :stagger)
+}
+
+// The cleaned value less the true one, and the true one, for every cell that's drawn.
+fn errors(cleaned: Survey, truth: Survey) -> List<(F64, F64)> {
+  var found = List<(F64, F64)>()
+  for square_index, square in cleaned.squares {
+    for index, line in square.lines {
+      true_values = truth.squares[square_index].lines[index].values()
+      for position, slot in line.values() {
+        if (slot, true_values[position]) is (some(value), some(true_value)) {
+          found.push((value - true_value, true_value))
+        }
+      }
+    }
+  }
+
+  // The instrument's zero is arbitrary, so the whole plan may be higher or lower than the truth.
+  zero = found.map(pair => pair.0).sorted_by(error => error)[found.size / 2]
+  found.map(((error, true_value)) => (error - zero, true_value))
+}
+
+fn mean(values: [F64]) -> F64 { values.sum() / F64(values.size) }
+
+// The instrument's own noise is 0.6, and walls are about 6 high.
+test "recovers a practice site's walls" {
+  set_time_limit(120s)
+  site = practice.invent(each(1..=4))
+  before = errors(site.survey, site.truth)
+  after = errors(clean(site.survey), site.truth)
+  expect mean(before.map(((error, _)) => error * error)).sqrt() > 5.0
+  expect mean(after.map(((error, _)) => error * error)).sqrt() < 0.85
+  expect after.count(((error, _)) => error.abs() > 3.0) < after.size / 200
+
+  on_walls = after.filter(((_, true_value)) => true_value > 4.0)
+  expect mean(on_walls.map(((error, _)) => error)).abs() < 0.5
+}
+
+// The search is cautious, and misses a small shift that only one wall shows. Some sites have just a
+// handful of lines to mend, so this counts over several.
+test "on practice sites, mends most lines that cross walls, and seldom shifts a good one" {
+  set_time_limit(120s)
+  var crossing_walls = 0, mended = 0
+  for seed in 1..=4 {
+    site = practice.invent(seed)
+    var disturbed = 0
+    for square_index, square in clean(site.survey).squares {
+      for index, line in square.lines {
+        needed = site.shifts[square_index][index]
+        truth = site.truth.squares[square_index].lines[index]
+        if needed == 0 {
+          if line.shift != 0 { disturbed += 1 }
+        } else if truth.readings.count(reading => reading is some(own) and own.original > 5) >= 4 {
+          crossing_walls += 1
+          if (line.shift - needed).abs() <= 1 { mended += 1 }
+        }
+      }
+    }
+
+    expect disturbed <= 4
+  }
+
+  expect crossing_walls >= 50 and mended * 4 >= crossing_walls * 3
 }
