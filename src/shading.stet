@@ -27,7 +27,8 @@ fn Layer.value(self, reading: Reading) -> F64 {
 // Leaves out the most extreme values, which would squeeze all the others into a few shades.
 pub fn Scale.fit(survey: Survey, layer: Layer) -> Scale {
   values = survey.readings().map(reading => layer.value(reading))
-  for tail in [0.005, 0.0] {
+  extremes = if layer is :removed { 0.025 } else { 0.005 }
+  for tail in [extremes, 0.0] {
     low = stats.quantile(values, tail) else break
     high = stats.quantile(values, 1.0 - tail) else break
 
@@ -89,6 +90,7 @@ const red = Color { red: 170, green: 20, blue: 40 }
 pub fn Layer.color(self, shade: Shade) -> Color {
   // No reading can be mistaken for blank ground, which is always much greener than it is blue.
   claim result.green <= result.blue
+  claim result != barley and result != gap_color
 
   match self {
     :cleaned => blend(white, black, shade)

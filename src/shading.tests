@@ -32,6 +32,14 @@ test "blank ground is much greener than it is blue, unlike any reading" {
   expect color.green >= color.blue + 40
 }
 
+test "a spike in a small survey doesn't wash out the stripes" {
+  var survey = one_line("0 ".repeat(100))
+  edit line = survey.squares[0].lines[0]
+  line.remove(:stripe, 2)
+  if edit line.readings[0] is some(reading) { reading.remove(:spike, 400) }
+  expect Scale.fit(survey, :removed).high == 6.0
+}
+
 test "the key's values get the shades that they label" (layer: Layer, shade: Shade) {
   scale = Scale { layer, low: -8.0, high: 8.0 }
   expect scale.shade(scale.value(shade)) == shade
