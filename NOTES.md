@@ -19,3 +19,24 @@ SPEC.md is silent on these, so each was decided here.
 5. Cleaning takes out stripes, stagger, mismatched squares and iron, and leaves the walls.
 6. A mistake in the survey file is reported with its line number, and never guessed at.
 7. Our survey file is never overwritten.
+
+## Other rules
+- The cleaned plan keeps the site's usual level, and isn't moved to zero.
+- Corrections are rounded to one more decimal than the readings have, up to six. Readings never are.
+- Every threshold is a multiple of the noise that's measured in the survey. That's taken to be at
+  least half of the readings' last decimal place.
+- Leveling brings all of a square's lines to one level, so it removes a slope across the lines along
+  with the instrument's drift. A slope along the lines is kept.
+- Squares that share no surveyed edge with the rest are matched by the level of their plain ground.
+- A spike is at least twice as strong as the site's walls, and ends within a few meters. It's
+  replaced by the ground around it, or by the wall that runs through it.
+- A line moves by a whole number of readings, and by no more than a third of its length. One that
+  crosses nothing gives no sign of being out of step, so it usually stays where it was entered.
+- If every second line is out of step, it's the return lines that are moved.
+- In readings.csv, `line` and `reading` count from 1 in walking order. `x` and `y` are meters from
+  the plan's top left corner, after the shift, and `shift` is in readings to the right. `removed` is
+  the sum of `stripe`, `mismatch` and `spike`. A blank has no row.
+- Each picture has its own scale, and the most extreme readings share its end shades.
+- A square's name is made of ASCII letters, digits, `-` and `_`, and doesn't start with `-`.
+- A run replaces the files of the same names in its folder, including practice.txt, and leaves the
+  rest. Each file is saved whole, but a run that's cut off can leave some old and some new.
