@@ -148,7 +148,7 @@ fn shade_key(scale: Scale, unit: Str) -> Html {
   decimals = (2.0 - (scale.high - scale.low).log10().floor()).to_int_clamped(0, 6)
   labels: List<Html> = List.filled_by(5, quarter => {
     shade = quarter * darkest / 4
-    label = scale.value(shade).to_fixed(decimals)
+    label = key_label(scale.value(shade), decimals)
     "<text x=\"{shade * 4 + 2}\" y=\"34\" text-anchor=\"middle\" font-size=\"12\">{label}</text>"
   })
 
@@ -159,6 +159,11 @@ fn shade_key(scale: Scale, unit: Str) -> Html {
     {labels}
     <text x="{width / 2}" y="54" text-anchor="middle">{unit}</text>
     """
+}
+
+fn key_label(value: F64, decimals: Size) -> Text {
+  text = value.to_fixed(decimals)
+  if text.to_float() == 0.0 { "0" } else { text }
 }
 
 fn symbol_key(survey: Survey, view: View) -> List<Html> {

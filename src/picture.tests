@@ -92,3 +92,5 @@ test "the picture of what was removed is red where readings were lowered, and bl
   colors = painted_cells(draw(survey, :removed))
   expect colors.get((0, 0)) == "#cd7883" and colors.get((0, 1)) == "#7a95c7"
 }
+
+expect key_label(-0.04, 1) == "0" and key_label(-0.26, 1) == "-0.3"
