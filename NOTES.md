@@ -1,14 +1,7 @@
 # Notes
 
 ## Open questions
-SPEC.md is silent on these, so each was decided here.
-
-- **What if a shift carries a reading past its square's edge, or onto unsurveyed ground?** It stays
-  in the table of readings, at its new position, but isn't drawn. The ground that it left is shown
-  as a gap, and no value is made up for it.
-- **What is "agreement with its neighbors"?** It's the sum of the absolute differences between a
-  line's cleaned values and those of the lines on either side, in the same square. The shifted and
-  the unshifted line are compared over the same ground.
+None.
 
 ## Rules that must always hold
 1. A reading's cleaned value plus its removed value is exactly the number that we entered, wherever
@@ -32,6 +25,12 @@ SPEC.md is silent on these, so each was decided here.
   replaced by the ground around it, or by the wall that runs through it.
 - A line moves by a whole number of readings, and by no more than a third of its length. One that
   crosses nothing gives no sign of being out of step, so it usually stays where it was entered.
+- A reading that a shift carries past its square's edge, or onto unsurveyed ground, stays in the
+  table of readings at its new position, but isn't drawn. The ground that it left is shown as a gap,
+  and no value is made up for it.
+- A line's agreement with its neighbors is judged by the sum of the absolute differences between its
+  cleaned values and those of the lines on either side, in the same square. The shifted and the
+  unshifted line are compared over the same ground.
 - If every second line is out of step, it's the return lines that are moved.
 - In readings.csv, `line` and `reading` count from 1 in walking order. `x` and `y` are meters from
   the plan's top left corner, after the shift, and `shift` is in readings to the right. `removed` is
