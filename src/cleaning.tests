@@ -1,5 +1,6 @@
 import ./practice
 import ./sketches { plan_of, sketch }
+import ./survey_file
 
 test "levels the stripes, and keeps the wall" {
   survey = clean(sketch(["52 52 72 52", "48 48 68 .", "50 50 70 50"]))
@@ -97,4 +98,48 @@ test "on practice sites, mends most lines that cross walls, and seldom shifts a 
   }
 
   expect crossing_walls >= 50 and mended * 4 >= crossing_walls * 3
+}
+
+test "keeps a slanting wall across striped squares that don't match" {
+  // The wall is on lines 5, 4 and 3. Return lines read 4 high, and the middle square 10.
+  walls = ["0001111111", "1111111111", "1111111000"]
+  drawn = List.filled_by(8, line => List.filled_by(3, square => {
+    List.filled_by(10, at => if line == 4 - square and walls[square][at] == '1' { 20 } else { 0 })
+  }))
+
+  entered = List.filled_by(8, line => {
+    parts = List.filled_by(3, square => {
+      drawn[line][square].map(wall => "{50 + wall + line % 2 * 4 + square % 2 * 10}").join(" ")
+    })
+
+    parts.join(" | ")
+  })
+
+  cleaned = clean(sketch(entered))
+  expect plan_of(cleaned) == drawn.map(line => {
+    line.map(part => part.map(wall => "{52 + wall}").join(" ")).join(" | ")
+  })
+
+  expect cleaned.readings().all(reading => reading.stripe.abs() == 2)
+  expect cleaned.squares.map(square => square.readings()[0].mismatch) == [0, 10, 0]
+}
+
+const slanting_villa: [u8] = embed "samples/slant.txt"
+
+// Its walls are 15 high. Those of the corridor cross the middle row of squares on lines 10 to 12,
+// and 13 to 15.
+test "keeps both walls of a corridor that's three degrees off the lines" {
+  cleaned = clean(survey_file.parse(slanting_villa))
+  values = cleaned.readings().map(reading => F64(reading.cleaned)).sorted_by(value => value)
+  ground = values[values.size / 2]
+  first = each(9, 12)
+  heights = List.filled_by(36, step => {
+    x = 12 + step
+    lines = cleaned.squares[3 + x / 20].lines[first..first + 3]
+    (lines.filter_map(line => line.values()[x % 20]).max() else panic("it was surveyed")) - ground
+  })
+
+  // Where a wall lies between two lines, each of them has about half of it.
+  expect heights.all(height => height > 4.0)
+  expect heights.chunks(12).all(stretch => mean(stretch) > 8.0)
 }

@@ -56,3 +56,57 @@ test "nothing is removed from a blank line, or a line on its own" {
   expect stripes_in([". .", "4 5", ". ."]) == [0, 0, 0]
   expect stripes_in([". ."]) == [0]
 }
+
+const level_ground = "50 50 50 50 50 50 50 50 50 50"
+const whole_wall = "70 70 70 70 70 70 70 70 70 70"
+const wall_leaving = "50 50 50 70 70 70 70 70 70 70"
+const wall_ending = "70 70 70 70 70 70 70 50 50 50"
+
+// A row of squares of eight lines, which are level ground apart from those that are listed. Like
+// the user, this counts lines from 1.
+fn row_of(squares: [List<(Int, Text)>]) -> Survey {
+  sketch(List.filled_by(8, index => {
+    lines = squares.map(listed => {
+      Text(listed.first_where(((line, _)) => line == index + 1)?.1 else level_ground)
+    })
+
+    lines.join(" | ")
+  }))
+}
+
+// The square, line and amount of each stripe that's found, counting from 1.
+fn stripes_of(survey: Survey) -> List<(Int, Int, Value)> {
+  var found = List<(Int, Int, Value)>()
+  for square, amounts in find(survey, Noise.measure(survey)) {
+    for line, amount in amounts {
+      if amount != 0 { found.push((square + 1, line + 1, amount)) }
+    }
+  }
+
+  found
+}
+
+test "a wall or a ditch that moves over a line at each edge is kept" {
+  level = each("70", "30")
+  survey = row_of([
+    [(2, wall_leaving.replace("70", level))],
+    [(3, whole_wall.replace("70", level))],
+    [(4, wall_ending.replace("70", level))],
+  ])
+
+  expect stripes_of(survey) == []
+}
+
+test "a wall that carries on at just one end is kept" {
+  expect stripes_of(row_of([[(4, whole_wall)], [(5, "70 70 70 70 70 70 50 50 50 50")]])) == []
+}
+
+test "a stripe in the same square as a wall that's kept is leveled" {
+  stripe = "58 ".repeat(10)
+  survey = row_of([[(2, wall_leaving)], [(3, whole_wall), (7, stripe)], [(4, wall_ending)]])
+  expect stripes_of(survey) == [(2, 7, 8)]
+}
+
+test "a high line that's far from any wall is a stripe" {
+  expect stripes_of(row_of([[(2, wall_leaving)], [(6, whole_wall)], []])) == [(2, 6, 20)]
+}
