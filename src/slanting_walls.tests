@@ -1,0 +1,166 @@
+// These tests bury long walls, survey them with faults, and compare the plan with what was buried.
+import random { Rng }
+import ./cleaning { clean }
+import ./sketches { sketch }
+import ./stats
+import ./villa { uniform }
+
+// Returns each cleaned value less the buried one. All of these have a list for each line of the
+// whole site, and `width` is the number of readings in a line of one square.
+fn errors_after_cleaning(
+  buried: [List<F64>],
+  readings: [List<F64>],
+  width: Int,
+  rows: Int,
+) -> List<List<F64>> {
+  lines = readings.map(line => {
+    line.chunks(width).map(part => part.map(value => value.to_fixed(1)).join(" ")).join(" | ")
+  })
+
+  cleaned = clean(sketch(lines, rows))
+  var errors = List.filled(buried.size, List<F64>())
+  for square in cleaned.squares {
+    for index, line in square.lines {
+      y = square.row * square.lines.size + index
+      for slot in line.readings {
+        reading = slot else panic("all of the ground was surveyed")
+        errors[y].push(F64(reading.cleaned) - buried[y][errors[y].size])
+      }
+    }
+  }
+
+  // The instrument's zero is arbitrary, so the whole plan may be higher or lower than the truth.
+  zero = stats.median(errors.flat_map(line => line)) else panic("there are readings")
+  errors.map(line => line.map(error => error - zero))
+}
+
+// The sketched site has two rows of four squares, each with 8 lines of 10 readings.
+type SiteLine = Int where 0 <= it <= 15
+type Column = Int where 0 <= it <= 3
+type Move = Int where -1 <= it <= 1
+type Zero = Int where -30 <= it <= 30
+
+data Wall {
+  first_line: SiteLine,
+  moves: [Move; 3],  // at each edge between squares
+  seen_end: Run,  // how much of a line it covers in the square at one end, where it's seen to stop
+  other_end: OtherRun,
+  is_mirrored: Bool,
+  is_ditch: Bool,
+  is_thick: Bool,
+}
+
+type Run = Int where 3 <= it <= 9
+type OtherRun = Int where 0 <= it <= 10
+
+// All of its thickness stays on the site. A line that only adds to one edge of a wall, in one
+// square, can't be told from a stripe.
+fn Wall.line(self, column: Int) -> Int {
+  last = if @is_thick { 14 } else { 15 }
+  var line = min(@first_line, last)
+  for move in @moves[..column] { line = (line + move).clamp(0, last) }
+  line
+}
+
+fn Wall.height_at(self, x: Int, y: Int) -> F64 {
+  along = if @is_mirrored { 39 - x } else { x }
+  is_on_line = y == @line(x / 10) or (@is_thick and y == @line(x / 10) + 1)
+  if not (is_on_line and 10 - @seen_end <= along < 30 + @other_end) { return 0.0 }
+  if @is_ditch { -20.0 } else { 20.0 }
+}
+
+data Faults {
+  zeros: [Zero; 8],
+  heading_error: HeadingError,
+  stray_column: Column,  // one line has a stripe of its own, well away from the wall
+  stray_stripe: Zero,
+}
+
+type HeadingError = Int where -6 <= it <= 6
+
+test "the plan shows just the wall that was buried, whichever lines it follows" (
+  wall: Wall,
+  faults: Faults,
+) {
+  buried = List.filled_by(16, y => List.filled_by(40, x => wall.height_at(x, y)))
+  stray_line = (wall.line(faults.stray_column) + 5) % 16
+  readings = List.filled_by(16, y => List.filled_by(40, x => {
+    stray = if (x / 10, y) == (faults.stray_column, stray_line) { faults.stray_stripe } else { 0 }
+    buried[y][x] + F64(faults.zeros[y / 8 * 4 + x / 10] + y % 2 * faults.heading_error + stray)
+  }))
+
+  errors = errors_after_cleaning(buried, readings, width: 10, rows: 2)
+
+  // Each stripe and mismatch is rounded to a tenth, so two readings can be out by 0.2 between them.
+  expect errors.all(line => line.all(error => error.abs() <= 0.2))
+}
+
+// A range of rooms and its corridor, on a site of 60 by 60 readings. Its walls are 15 high and a
+// reading wide, so one that lies between two lines is shared by them.
+fn bury_villa(edit rng: Rng, degrees: F64) -> List<List<F64>> {
+  left = uniform(edit rng, -26.0, -14.0)
+  right = uniform(edit rng, 14.0, 26.0)
+  back = uniform(edit rng, -12.0, -6.0)
+  middle = back + uniform(edit rng, 6.0, 9.0)
+  front = middle + uniform(edit rng, 2.5, 4.0)
+  var walls = [back, middle, front].map(y => (left, y, right, y))
+  walls.extend([(left, back, left, front), (right, back, right, front)])
+  var x = left + uniform(edit rng, 5.0, 9.0)
+  while x < right - 3.0 {
+    walls.push((x, back, x, middle))
+    x += uniform(edit rng, 5.0, 9.0)
+  }
+
+  (sin, cos) = (degrees.to_radians().sin(), degrees.to_radians().cos())
+  List.filled_by(60, line => List.filled_by(60, position => {
+    (east, south) = (F64(position) - 29.5, F64(line) - 29.5)
+    (u, v) = (east * cos + south * sin, south * cos - east * sin)
+    distances = walls.map(((x1, y1, x2, y2)) => (u - u.clamp(x1, x2)).hypot(v - v.clamp(y1, y2)))
+    15.0 * max(1.0 - (distances.min() else panic("there are walls")), 0.0)
+  }))
+}
+
+// Adds noise of 1.5, and mismatched squares of 20 by 20 readings with a stripe on every line.
+fn walk(edit rng: Rng, buried: [List<F64>]) -> List<List<F64>> {
+  var readings = copy buried
+  for square in 0..9 {
+    zero = uniform(edit rng, 40.0, 70.0)
+    heading_error = uniform(edit rng, 1.0, 4.0)
+    for y in square / 3 * 20..square / 3 * 20 + 20 {
+      stripe = F64(y % 2) * heading_error + 0.8 * rng.normal()
+      for x in square % 3 * 20..square % 3 * 20 + 20 {
+        readings[y][x] += zero + stripe + 1.5 * rng.normal()
+      }
+    }
+  }
+
+  readings
+}
+
+// Noise alone takes half the height of about 1 in 1,000 of these readings, and leaves a line of 20
+// out by about 0.33. This counts over several sites, since one line holds a tenth of a site's
+// walls.
+test "noisy villas a few degrees off the lines keep their walls, and lose their stripes" {
+  set_time_limit(120s)
+  degrees = each(-4, -3, -2, 1, 2, 3, 4)
+  var rng = random.new(degrees), on_walls = 0, lost = 0, stripes_left = List<F64>()
+  for _ in 0..6 {
+    buried = bury_villa(edit rng, F64(degrees))
+    errors = errors_after_cleaning(buried, walk(edit rng, buried), width: 20, rows: 3)
+    for y, line in buried {
+      for x, height in line {
+        if height < 10.0 { continue }
+        on_walls += 1
+        if errors[y][x] < -height / 2.0 { lost += 1 }
+      }
+
+      for x in 0..60 by 20 {
+        is_mostly_ground = line[x..x + 20].count(height => height > 3.0) < 6
+        if is_mostly_ground { stripes_left.push(errors[y][x..x + 20].sum() / 20.0) }
+      }
+    }
+  }
+
+  expect (stripes_left.sum(stripe => stripe * stripe) / F64(stripes_left.size)).sqrt() < 0.42
+  expect lost * 50 < on_walls
+}
