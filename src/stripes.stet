@@ -1,5 +1,7 @@
 // Finds the stripes: the amount by which each whole line in a square reads high or low.
+import ./long_walls
 import ./noise { Noise }
+import ./outline { Outline }
 import ./reading { Value }
 import ./stats
 import ./survey { Square, Survey }
@@ -12,27 +14,19 @@ const neighborhood = 4
 const plain_share = 0.75
 const least_ground_share = 0.15
 
-data Leveled { lines: List<List<F64?>>, levels: List<F64?> }
+data Leveled { levels: List<F64?>, outlines: List<Outline> }
 
 // Returns the amount to remove from each line of each square, to bring it to the square's usual
 // level.
 pub fn find(survey: Survey, noise: Noise) -> List<List<Value>> {
   squares = survey.squares.map(square => Leveled(square, noise))
-  places = survey.places()
+  walls = long_walls.find(survey, squares.map(square => square.outlines), noise)
   List.filled_by(squares.size, square_index => {
     own = squares[square_index]
     usual = stats.median(own.levels.filter_map(level => level))
     List.filled_by(own.levels.size, index => {
       (some(level), some(target)) = (own.levels[index], usual) else return 0
-      excess = own.excess(index, noise) else return noise.correction(level - target)
-
-      // A wall along a whole line looks just like a stripe, until it's seen to leave the square.
-      is_wall = [-1, 1].any(direction => {
-        beyond = squares_beyond(survey.squares[square_index], direction, places)
-        carries_on(squares, beyond, index, direction, excess, noise)
-      })
-
-      noise.correction(level - target - if is_wall { excess } else { 0.0 })
+      noise.correction(level - target - walls[square_index][index])
     })
   })
 }
@@ -47,63 +41,9 @@ fn Leveled.new(square: Square, noise: Noise) -> Leveled {
     stats.differences(lines[index], shared_profile(lines, rough, index))
   })
 
-  Leveled { lines, levels: ground_levels(remainders, noise) }
+  levels = ground_levels(remainders, noise)
+  Leveled { levels, outlines: outline.measure(lines, levels, noise) }
 }
-
-// How much higher a line is than the others that go its way, or none if it's an ordinary one.
-fn Leveled.excess(self, index: Int, noise: Noise) -> F64? {
-  level = try @levels[index]
-  var alike = List<F64>()
-  for other in index % 2..@levels.size by 2 {
-    if @levels[other] is some(other_level) { alike.push(other_level) }
-  }
-
-  norm = try Norm.of(alike)
-  if norm.is_far_from(level, noise) { level - norm.level } else { none }
-}
-
-// The indexes of the unbroken row of squares to the left (-1) or right (1) of this one.
-fn squares_beyond(square: Square, direction: Int, places: Map<(Int, Int), Int>) -> List<Int> {
-  var beyond = List<Int>()
-  while places.get((square.column + direction * (beyond.size + 1), square.row)) is some(index) {
-    beyond.push(index)
-  }
-
-  beyond
-}
-
-// Whether a wall of this height comes in along a line of the squares beyond, and ends in one of
-// them.
-fn carries_on(
-  squares: [Leveled],
-  beyond: [Int],
-  index: Int,
-  direction: Int,
-  height: F64,
-  noise: Noise,
-) -> Bool {
-  for square_index in beyond {
-    square = squares[square_index]
-    level = square.levels[index] else break
-
-    // A slope or a crossing wall raises the lines around this one too, so it doesn't count.
-    line = square.lines[index]
-    end_length = max(5, line.size / 5)
-    profile = shared_profile(square.lines, square.levels, index)
-    end = if direction > 0 {
-      stats.differences(line.first_items(end_length), profile.first_items(end_length))
-    } else {
-      stats.differences(line.last_items(end_length), profile.last_items(end_length))
-    }
-
-    if is_about((stats.median(end) else break) - level, height) { return true }
-    if not is_about(square.excess(index, noise) else break, height) { break }
-  }
-
-  false
-}
-
-fn is_about(height: F64, expected: F64) -> Bool { 0.6 <= height / expected <= 1.5 }
 
 // At each position, how far the lines around this one usually are above their own level.
 fn shared_profile(lines: [List<F64?>], levels: [F64?], index: Int) -> List<F64?> {

@@ -110,3 +110,91 @@ test "a stripe in the same square as a wall that's kept is leveled" {
 test "a high line that's far from any wall is a stripe" {
   expect stripes_of(row_of([[(2, wall_leaving)], [(6, whole_wall)], []])) == [(2, 6, 20)]
 }
+
+fn wall_over(start: Int, end: Int) -> Text {
+  List.filled_by(10, position => if start <= position < end { "70" } else { "50" }).join(" ")
+}
+
+test "the stripe on a wall's own line is leveled" {
+  stripe = each(-12, -5, 2, 6, 25)
+  striped_wall = "{70 + stripe} ".repeat(10)
+  survey = row_of([[(2, wall_leaving)], [(3, striped_wall)], [(4, wall_ending)]])
+  expect stripes_of(survey) == [(2, 3, Value(stripe))]
+}
+
+test "the stripe on a wall's own line is leveled, if the wall carries on at just one end" {
+  survey = row_of([[(3, "75 ".repeat(10))], [(each(2..=4), wall_ending)]])
+  expect stripes_of(survey) == [(1, 3, 5)]
+}
+
+test "both walls of a narrow corridor are kept" {
+  survey = row_of([
+    [(2, wall_leaving), (4, wall_leaving)],
+    [(3, whole_wall), (5, whole_wall)],
+    [(4, wall_ending), (6, wall_ending)],
+  ])
+
+  expect stripes_of(survey) == []
+}
+
+test "a bank and the ditch beside it are kept" {
+  survey = row_of([
+    [(3, whole_wall), (4, whole_wall.replace("70", "30"))],
+    [(4, wall_ending), (5, wall_ending.replace("70", "30"))],
+  ])
+
+  expect stripes_of(survey) == []
+}
+
+test "a wall is kept where it meets a thick one at the square's edge" {
+  var crossed = List.filled_by(8, line => (line + 1, wall_over(7, 10)))
+  crossed[2].1 = whole_wall
+  expect stripes_of(row_of([crossed, [(4, wall_ending)]])) == []
+}
+
+test "a wall that carries on along one line doesn't excuse a stripe on another" {
+  // The wall is on line 4 of the first square, where it may be in plain sight or fill the line.
+  own_wall = each(wall_leaving, whole_wall)
+  line = each(3, 5)
+  survey = row_of([[(4, own_wall), (line, whole_wall)], [(4, wall_ending)]])
+  expect stripes_of(survey) == [(1, line, 20)]
+}
+
+test "a high line is a stripe if what's beyond it is two lines away, low or much fainter" {
+  beyond: (Int, Text) = each(
+    (2, wall_ending),
+    (6, wall_ending),
+    (5, wall_ending.replace("70", "30")),
+    (5, wall_ending.replace("70", "58")),
+    (5, wall_leaving),
+  )
+
+  expect stripes_of(row_of([[(4, whole_wall)], [beyond]])) == [(1, 4, 20)]
+}
+
+test "a high line is a stripe if a wall merely crosses the lines beyond it" {
+  width = each(1..=5)
+  (first, last) = each((1, 8), (1, 3), (1, 5), (3, 5), (3, 6), (5, 8))
+  crossing = List.filled_by(last + 1 - first, index => (first + index, wall_over(0, width)))
+  found = stripes_of(row_of([[(4, whole_wall)], crossing]))
+  expect found.filter(((square, _, _)) => square == 1) == [(1, 4, 20)]
+}
+
+test "a high line is a stripe if a wall crosses the lines beyond it at a slant" {
+  // The wall meets the edge on one line, and moves `slant` readings with each of the others.
+  (width, slant) = each((1, 1), (3, 1), (4, 1), (3, 2), (4, 2), (3, 3))
+  at_edge = each(3..=5)
+  direction = each(-1, 1)
+  crossing = List.filled_by(8, index => {
+    start = slant * direction * (index + 1 - at_edge)
+    (index + 1, wall_over(start, start + width))
+  })
+
+  expect stripes_of(row_of([[(4, whole_wall)], crossing])) == [(1, 4, 20)]
+}
+
+test "lines that are high from end to end in every square are stripes, even with iron at an end" {
+  next = each(whole_wall, "70 70 70 70 70 70 70 70 70 -300")
+  line = each(3..=5)
+  expect stripes_of(row_of([[(4, whole_wall)], [(line, next)]])) == [(1, 4, 20), (2, line, 20)]
+}

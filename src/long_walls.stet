@@ -1,0 +1,172 @@
+// Finds the walls that hide in a line's level. A wall along a whole line looks just like a stripe,
+// until it's seen to carry on into the next square, on the same line or on one beside it.
+import ./noise { Noise }
+import ./outline { Outline, Side, is_about }
+import ./survey { Survey }
+
+// In standard deviations: the faintest wall that's looked for, and one that's looked for however
+// much the stripes vary.
+const least_height = 2.0
+const strong_height = 5.0
+
+// In standard deviations: how far out a wall's height is, going by the few readings at an edge.
+const usual_edge_error = 1.3
+const worst_edge_error = 3.0
+
+// How many lines on each side may be taking up the same walls.
+const reach = 4
+
+// Returns how much of each line's level in each square is a wall, or a ditch if it's below zero.
+pub fn find(survey: Survey, outlines: [List<Outline>], noise: Noise) -> List<List<F64>> {
+  walls = outlines.map(lines => List<F64?>.filled(lines.size, none))
+  var search = Search { survey, places: survey.places(), outlines, walls, noise }
+
+  // A wall that's found in one square can show that the next one has it too, in either direction.
+  rightward = List
+    .filled_by(outlines.size, square => square)
+    .sorted_by(square => survey.squares[square].column)
+  for square in rightward + rightward.reversed() {
+    for line in search.suspects(square) { search.walls[square][line] = search.wall(square, line) }
+  }
+
+  search.walls.map(lines => lines.map(wall => wall else 0.0))
+}
+
+type Search {
+  survey: read Survey,
+  places: Map<(Int, Int), Int>,
+  outlines: [List<Outline>],
+  walls: List<List<F64?>>,  // the ones that have been found so far
+  noise: Noise,
+}
+
+// The lines that may yet hide a wall. A wall can only be taken up once, so the best fits come
+// first.
+fn Search.suspects(self, square: Int) -> List<Int> {
+  var misfits = List<(Int, F64)>()
+  for line, outline in @outlines[square] {
+    if @walls[square][line] is none and stands_out(outline, @noise) {
+      misfits.push((line, Side.all.sum(side => @edge(square, line, side).misfit())))
+    }
+  }
+
+  misfits.sorted_by(((_, misfit)) => misfit).map(((line, _)) => line)
+}
+
+// A line that's only faintly high is an ordinary stripe, unless the other stripes are much smaller.
+fn stands_out(outline: Outline, noise: Noise) -> Bool {
+  least =
+    (3.0 * outline.spread).clamp(least_height * noise.deviation, strong_height * noise.deviation)
+  outline.excess.abs() > least
+}
+
+// The height of the wall along this line, or none if no wall carries on from it.
+fn Search.wall(self, square: Int, line: Int) -> F64? {
+  outline = @outlines[square][line]
+  excess = outline.excess.abs()
+  edges = Side.all.map(side => @edge(square, line, side))
+
+  // The more the stripes vary, the likelier it is that one matches something faint by chance.
+  least = least_height * @noise.deviation + outline.spread / 2.0
+  matches = edges.filter_map(edge => edge.matching_wall(least))
+  seen = if matches.is_empty() { try through_wall(edges, 2.0 * least) } else { matches }
+  height = excess.clamp(try seen.min(), try seen.max())
+
+  // The rest of the excess is the line's own stripe. But the edges only give a rough height, more
+  // so if the wall tapers, and where the stripes are steady a small difference is put down to that.
+  taper = try edges.map(edge => edge.shown.abs()).max()
+  has_own_stripe = (height - excess).abs() > worst_edge_error * @noise.deviation + taper
+    or outline.spread > usual_edge_error * @noise.deviation
+  if has_own_stripe { outline.excess.sign() * height } else { outline.excess }
+}
+
+// A wall that's about the same at both ends of a line goes right through it, however large the
+// line's own stripe is. Returns its height by each end.
+fn through_wall(edges: [Edge], least: F64) -> List<F64>? {
+  heights = edges.map(edge => edge.spare() - edge.shown)
+  is_clear = edges.all(edge => edge.spare() > least) and heights.all(height => height > least)
+  if is_clear and is_about(heights[0], heights[1]) { heights } else { none }
+}
+
+fn Search.edge(self, square: Int, line: Int, side: Side) -> Edge {
+  outline = @outlines[square][line]
+  sign = outline.excess.sign()
+  (column, row) = (@survey.squares[square].column, @survey.squares[square].row)
+  first = row * @survey.shape.lines + line - reach
+  var edge = Edge {
+    excess: outline.excess.abs(),
+    shown: sign * outline.ends[Int(side)],
+    own: [],
+    beyond: [],
+  }
+
+  for y in first..=first + 2 * reach {
+    edge.own.push(max(sign * @end(column, y, side), 0.0))
+    edge.beyond.push(max(sign * @end(column + side.step, y, side.opposite()), 0.0))
+  }
+
+  edge
+}
+
+// The height of the wall that's known to be at a line's end. `y` counts lines from the top of the
+// plan, since the line beside a square's first or last is in another row of squares.
+fn Search.end(self, column: Int, y: Int, side: Side) -> F64 {
+  square = @places.get((column, y.floor_div(@survey.shape.lines))) else return 0.0
+  line = y.floor_mod(@survey.shape.lines)
+  outline = @outlines[square][line]
+  outline.ends[Int(side)] + (@walls[square][line] else outline.evident)
+}
+
+// Where one end of a line meets the next square. If the line is low, everything is turned over, so
+// that ditches stand up and walls are left out.
+data Edge {
+  excess: F64,
+  shown: F64,         // how far the line's end is above its level
+  own: List<F64>,     // the heights of the walls on this side, with the line itself in the middle
+  beyond: List<F64>,  // and on the other side
+}
+
+// The walls that are close enough to carry on from the line.
+fn Edge.arriving(self) -> [F64] { @beyond[reach - 1..reach + 2] }
+
+// From 0 if a wall beyond is just what the line would be, to 1. The same line fits best.
+fn Edge.misfit(self) -> F64 {
+  gaps = @arriving().map(height => (height - @shown - @excess).abs() / @excess)
+  min(min(gaps[1], min(gaps[0], gaps[2]) + 0.25), 1.0)
+}
+
+// The height of a wall along the line that would carry on here, if that's about the line's excess.
+fn Edge.matching_wall(self, least: F64) -> F64? {
+  highest = try @arriving().max()
+  if highest <= max(least, 0.4 * @excess) { return none }
+
+  // The wall stays on its line, moves to one beside it, or is shared between them.
+  spare = @spare()
+  ends = [@beyond[reach], min(@beyond[reach - 1], spare), min(@beyond[reach + 1], spare), spare]
+  var heights = ends.map(end => end - @shown)
+
+  // A wall that crosses the line's end raises the other lines but not this one, which seems to dip.
+  if @shown < 0.0 { heights.extend(ends) }
+
+  height = try heights.min_by(height => (height - @excess).abs())
+  if is_about(height, @excess) and height > max(least, highest / 3.0) { height } else { none }
+}
+
+// How much of the walls beyond is left for the line, when the lines around it have had their share.
+fn Edge.spare(self) -> F64 { @carried_over(F64.infinity()) - @carried_over(0.0) }
+
+// How much of the walls beyond could carry on into this side, if the line's end had this height.
+fn Edge.carried_over(self, height: F64) -> F64 {
+  var unclaimed = copy @beyond, total = 0.0
+  for index, own in @own {
+    var wanted = if index == reach { height } else { own }
+    for edit available in unclaimed[max(index - 1, 0)..min(index + 2, unclaimed.size)] {
+      share = min(wanted, available)
+      wanted -= share
+      available -= share
+      total += share
+    }
+  }
+
+  total
+}

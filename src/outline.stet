@@ -1,0 +1,121 @@
+// Measures what each line of a square shows of a wall that runs along it. A ditch counts as a wall
+// whose height is below zero.
+import arrays
+import ./noise { Noise }
+import ./stats
+
+// In standard deviations: how far a line's end has to drop for a wall to be seen to stop there, and
+// how far if only its last reading does.
+const least_drop = 1.5
+const least_lone_drop = 6.0
+
+// Anything that covers more lines than this is a floor, or a wall that crosses them.
+const thickest_wall = 4
+
+pub table Side | step: Int {
+  left         | -1
+  right        | 1
+}
+
+pub fn Side.opposite(self) -> Side {
+  if self is :left { :right } else { :left }
+}
+
+pub data Outline {
+  excess: F64,     // how far the line's level is above the others that go its way
+  spread: F64,     // how much their stripes vary
+  ends: [F64; 2],  // on each side, how far a wall along the line's end is above its level
+  evident: F64,    // how much of the excess looks like a wall, because the line drops at an end
+}
+
+pub fn measure(lines: [List<F64?>], levels: [F64?], noise: Noise) -> List<Outline> {
+  ends = arrays.map([Side.left, :right], side => Ends(lines, levels, side))
+  List.filled_by(lines.size, index => {
+    var alike = List<F64>()
+    for other in index % 2..levels.size by 2 {
+      if other != index and levels[other] is some(level) { alike.push(level) }
+    }
+
+    excess = if (levels[index], stats.median(alike)) is (some(own), some(usual)) {
+      own - usual
+    } else {
+      0.0
+    }
+
+    drop = max(ends[0].drop(index, excess, noise), ends[1].drop(index, excess, noise))
+    Outline {
+      excess,
+      spread: stats.spread(alike) else 0.0,
+      ends: arrays.map(ends, end => end.wall(index, noise)),
+      evident: excess.clamp(-drop, drop),
+    }
+  })
+}
+
+// The lines near one edge of a square. Each starts at the edge, and goes in for twice `length`.
+type Ends {
+  heights: List<List<F64?>>,  // above the line's level
+  length: Int,                // how many readings make a line's end
+}
+
+fn Ends.new(lines: [List<F64?>], levels: [F64?], side: Side) -> Ends {
+  length = max(5, lines[0].size / 5)
+  heights = List.filled_by(lines.size, index => {
+    values = if side is :left { lines[index] } else { lines[index].reversed() }
+    lowered(values.first_items(2 * length), levels[index] else 0.0)
+  })
+
+  // A slope raises every line's end, so it doesn't count.
+  shared = stats.median(heights.filter_map(line => median_of(line.first_items(length)))) else 0.0
+  Ends { heights: heights.map(line => lowered(line, shared)), length }
+}
+
+fn lowered(values: [F64?], amount: F64) -> List<F64?> {
+  values.map(slot => slot.map(value => value - amount))
+}
+
+fn median_of(values: [F64?]) -> F64? { stats.median(values.filter_map(value => value)) }
+
+// The height of the wall that runs along this line's end, which is about 0 if there's none.
+fn Ends.wall(self, index: Int, noise: Noise) -> F64 {
+  height = median_of(@heights[index].first_items(@length)) else return 0.0
+  is_distinct = height.abs() > 2.0 * noise.deviation
+  if is_distinct and @is_crossing(index, height) { 0.0 } else { height }
+}
+
+// A wall along the lines is much longer on one or two of them than on the rest, or else it goes on
+// past their ends. One that crosses them covers about as little of each.
+fn Ends.is_crossing(self, index: Int, height: F64) -> Bool {
+  longest = [index, index - 1, index + 1].max_by(line => @covered(line, height)) else index
+  most = @covered(longest, height)
+  var thickness = 1
+  for step in [-1, 1] {
+    for distance in 1..=thickest_wall {
+      if 2 * @covered(longest + step * distance, height) <= most { break }
+      thickness += 1
+    }
+  }
+
+  thickness > thickest_wall or (thickness > 2 and most <= @length)
+}
+
+// How many of a line's readings are more like a wall of this height than like ground.
+fn Ends.covered(self, index: Int, height: F64) -> Int {
+  line = @heights.get(index) else return 0
+  line.count(slot => slot is some(value) and value / height > 0.5)
+}
+
+// How far a line with this excess goes back toward the other lines at its end.
+fn Ends.drop(self, index: Int, excess: F64, noise: Noise) -> F64 {
+  sign = excess.sign()
+
+  // A wall may stop just short of the edge. Iron would take the last reading much further.
+  last = -sign * (@heights[index][0] else 0.0)
+  is_clear = last >= least_lone_drop * noise.deviation and is_about(last, excess.abs())
+  if is_clear and not @is_crossing(index, -sign * last) { return last }
+
+  drop = -sign * @wall(index, noise)
+  if drop >= least_drop * noise.deviation { drop } else { 0.0 }
+}
+
+pub fn is_about(height: F64, expected: F64) -> Bool { 0.5 < height / expected <= 1.5 }
