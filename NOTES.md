@@ -12,6 +12,8 @@ None.
 5. Cleaning takes out stripes, stagger, mismatched squares and iron, and leaves the walls.
 6. A mistake in the survey file is reported with its line number, and never guessed at.
 7. Our survey file is never overwritten.
+8. A wall or a ditch that's seen to carry on into the next square, on the same line or on the one
+   either side of it, isn't removed as a stripe. Its line's real stripe is still leveled.
 
 ## Other rules
 - The cleaned plan keeps the site's usual level, and isn't moved to zero.
@@ -20,6 +22,11 @@ None.
   least half of the readings' last decimal place.
 - Leveling brings all of a square's lines to one level, so it removes a slope across the lines along
   with the instrument's drift. A slope along the lines is kept.
+- The line beside a square's first or last is in the next row of squares, so a wall can carry on
+  across a corner.
+- A wall along a whole line is kept at the height that it has where it carries on, and the rest is
+  the line's stripe. A difference that noise could explain is left in, unless the stripes vary more.
+- A wall that one line already carries on doesn't excuse a stripe on the line beside it.
 - Squares that share no surveyed edge with the rest are matched by the level of their plain ground.
 - A spike is at least twice as strong as the site's walls, and ends within a few meters. It's
   replaced by the ground around it, or by the wall that runs through it.
