@@ -1,6 +1,5 @@
 // Measures what each line of a square shows of a wall that runs along it. A ditch counts as a wall
 // whose height is below zero.
-import arrays
 import ./noise { Noise }
 import ./stats
 
@@ -29,7 +28,8 @@ pub data Outline {
 }
 
 pub fn measure(lines: [List<F64?>], levels: [F64?], noise: Noise) -> List<Outline> {
-  ends = arrays.map([Side.left, :right], side => Ends(lines, levels, side))
+  left = Ends(lines, levels, :left)
+  right = Ends(lines, levels, :right)
   List.filled_by(lines.size, index => {
     var alike = List<F64>()
     for other in index % 2..levels.size by 2 {
@@ -42,11 +42,11 @@ pub fn measure(lines: [List<F64?>], levels: [F64?], noise: Noise) -> List<Outlin
       0.0
     }
 
-    drop = max(ends[0].drop(index, excess, noise), ends[1].drop(index, excess, noise))
+    drop = max(left.drop(index, excess, noise), right.drop(index, excess, noise))
     Outline {
       excess,
       spread: stats.spread(alike) else 0.0,
-      ends: arrays.map(ends, end => end.wall(index, noise)),
+      ends: [left.wall(index, noise), right.wall(index, noise)],
       evident: excess.clamp(-drop, drop),
     }
   })
