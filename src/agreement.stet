@@ -34,6 +34,12 @@ pub fn undo_unhelpful_shifts(edit square: Square) {
   claim every_shift_helps(square)
   claim same_square_entries(square, old square)
 
+  // A shift is kept or undone, and the readings aren't touched.
+  claim every index, line in square.lines {
+    line.readings == (old square).lines[index].readings
+      and (line.shift == 0 or line.shift == (old square).lines[index].shift)
+  }
+
   // If all of the shifts help, they're all kept.
   claim if every_shift_helps(old square) { square == old square }
 

@@ -29,8 +29,18 @@ pub fn Reading.removed(self) -> Value {
   @stripe + @mismatch + @spike
 }
 
+pub spec fn Reading.amount(self, cause: Cause) -> Value {
+  match cause {
+    :stripe => @stripe
+    :mismatch => @mismatch
+    :spike => @spike
+  }
+}
+
 pub fn Reading.remove(edit self, cause: Cause, amount: Value) {
   claim @original == old @original and @cleaned == old @cleaned - amount
+  claim @amount(cause) == (old self).amount(cause) + amount
+  claim every other: Cause { other == cause or @amount(other) == (old self).amount(other) }
 
   @cleaned -= amount
   match cause {

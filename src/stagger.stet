@@ -18,6 +18,10 @@ const habit_price = 5.0
 
 // Returns how many cells to move each line to the right.
 pub fn find(square: Square, noise: Noise, max_shift: Size) -> List<Int> {
+  claim every shift in result {
+    shift.abs() <= max_shift and 3 * shift.abs() <= square.lines[0].readings.size
+  }
+
   readings = square.lines[0].readings.size
 
   // Most of a line has to stay beside its neighbors, or there's nothing to judge it by.
@@ -124,7 +128,9 @@ data Explanation { shift: Int, slant: Int, cost: F64, previous: Int }
 
 data Proposal { shifts: List<Int>, cost: F64 }
 
-fn cheapest_shifts(pairs: [Pair], reach: Int, habit: Int, chance: F64) -> Proposal {
+fn cheapest_shifts(pairs: [Pair], reach: Size, habit: Int, chance: F64) -> Proposal {
+  claim every shift in result.shifts { -reach <= shift <= reach }
+
   choices = 2 * reach + 1
 
   // Each line has an explanation for every shift and slant, ordered by shift and then by slant.
@@ -137,6 +143,10 @@ fn cheapest_shifts(pairs: [Pair], reach: Int, habit: Int, chance: F64) -> Propos
   ]
 
   for above, pair in pairs {
+    invariant every line in lines {
+      every state in line { -reach <= state.shift <= reach }
+    }
+
     usual = usual_shift(above + 1, habit)
     starts = with_slant_changes(lines[above], choices, slant_price * chance)
     lines.push(starts.map(state => {
@@ -154,6 +164,8 @@ fn cheapest_shifts(pairs: [Pair], reach: Int, habit: Int, chance: F64) -> Propos
   var shifts = List.filled(lines.size, 0), chosen = cheapest(lines[lines.size - 1])
   cost = lines[lines.size - 1][chosen].cost
   for index, explanations in reverse lines {
+    invariant every shift in shifts { -reach <= shift <= reach }
+
     shifts[index] = explanations[chosen].shift
     chosen = explanations[chosen].previous
   }
@@ -164,6 +176,10 @@ fn cheapest_shifts(pairs: [Pair], reach: Int, habit: Int, chance: F64) -> Propos
 // The cheapest way to leave a line with each shift and slant: by keeping the slant, or by paying to
 // change it. Each result's `previous` is its index in `explanations`.
 fn with_slant_changes(explanations: [Explanation], choices: Int, price: F64) -> List<Explanation> {
+  claim every start in result {
+    any kept in explanations { kept.shift == start.shift }
+  }
+
   var starts = List<Explanation>()
   for first in 0..explanations.size by choices {
     best = first + cheapest(explanations[first..first + choices])

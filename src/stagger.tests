@@ -38,6 +38,11 @@ test "keeps to the largest shift that's allowed" {
   expect shifts_for(wall_at([6, 6, 9, 6, 6]), limit).all(shift => shift.abs() <= limit)
 }
 
+test "moves a line by up to a third of its length, however much more is allowed" {
+  expect shifts_for(wall_at([3, 3, 7, 3, 3]), max_shift: 100) == [0, 0, -4, 0, 0]
+  expect shifts_for(wall_at([3, 3, 8, 3, 3]), max_shift: 100).all(shift => shift.abs() <= 4)
+}
+
 test "leaves flat ground, blank lines and a single line alone" {
   expect shifts_for(["1 1 1", ". . .", "1 1 1"]) == [0, 0, 0]
   expect shifts_for(wall_at([4])) == [0]

@@ -37,6 +37,7 @@ pub fn Line.values(self) -> List<F64?> {
 
 pub fn Line.remove(edit self, cause: Cause, amount: Value) {
   claim same_line_entries(self, old self)
+  claim every other: Cause { other == cause or same_line_amounts(self, old self, other) }
 
   for edit slot in @readings {
     if edit slot is some(reading) { reading.remove(cause, amount) }
@@ -98,4 +99,35 @@ pub spec fn same_line_entries(a: Line, b: Line) -> Bool {
   a.readings.size == b.readings.size and every index in 0..a.readings.size {
     a.readings[index]?.original == b.readings[index]?.original
   }
+}
+
+// Whether each reading has had the same amount removed for this cause in both surveys.
+pub spec fn same_amounts(a: Survey, b: Survey, cause: Cause) -> Bool {
+  a.squares.size == b.squares.size and every index in 0..a.squares.size {
+    same_square_amounts(a.squares[index], b.squares[index], cause)
+  }
+}
+
+pub spec fn same_square_amounts(a: Square, b: Square, cause: Cause) -> Bool {
+  a.lines.size == b.lines.size
+    and every index in 0..a.lines.size { same_line_amounts(a.lines[index], b.lines[index], cause) }
+}
+
+spec fn same_line_amounts(a: Line, b: Line, cause: Cause) -> Bool {
+  a.readings.size == b.readings.size and every index in 0..a.readings.size {
+    a.readings[index]?.amount(cause) == b.readings[index]?.amount(cause)
+  }
+}
+
+pub spec fn shifts_within(square: Square, limit: Int) -> Bool {
+  every line in square.lines { -limit <= line.shift <= limit }
+}
+
+// Whether every square has all of its lines, and every line all of its readings and blanks.
+pub spec fn is_whole(survey: Survey) -> Bool {
+  every square in survey.squares { has_shape(square.lines, survey.shape) }
+}
+
+pub spec fn has_shape(lines: [Line], shape: Shape) -> Bool {
+  lines.size == shape.lines and every line in lines { line.readings.size == shape.readings }
 }
