@@ -17,8 +17,12 @@ pub type Reading {
 
 pub Reading is Equal
 
+pub spec fn is_untouched(reading: Reading) -> Bool {
+  reading.stripe == 0 and reading.mismatch == 0 and reading.spike == 0
+}
+
 pub fn Reading.new(original: Value) -> Reading {
-  claim result.original == original and result.cleaned == original
+  claim result.original == original and result.cleaned == original and is_untouched(result)
 
   Reading { original, cleaned: original }
 }

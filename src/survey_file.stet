@@ -1,6 +1,6 @@
 // Reads and writes a survey file. It has some settings, then the layout, then each square's
 // readings in the order that they were walked. README.md describes it.
-import ./reading { Reading, Value }
+import ./reading { Reading, Value, is_untouched }
 import ./survey { Count, Line, Shape, Square, Survey, is_return_line }
 
 // Far beyond any soil instrument, and small enough that corrections can't overflow.
@@ -157,7 +157,36 @@ fn parse_squares(rows: [Row], places: Map<Text, Place>, shape: Shape) -> List<Sq
   squares
 }
 
-fn parse_line(row: Row, index: Int, shape: Shape) -> Line {
+// Whether a word stands for a reading or a blank.
+spec fn is_entry(word: Str) -> Bool {
+  word == "." or (Value.read(word) is some(value) and -1_000_000 <= value <= 1_000_000)
+}
+
+// Whether this is exactly the reading or the blank that was written, with nothing removed.
+spec fn is_written_as(slot: Reading?, word: Str) -> Bool {
+  reading = slot else return word == "."
+  word != "." and Value.read(word) == reading.original and is_untouched(reading)
+}
+
+// Whether a square's line has the row's readings, from left to right. The second line, the fourth
+// and so on were walked from right to left.
+spec fn is_walked_as(line: Line, index: Int, row: Row) -> Bool {
+  words = row.words()
+  line.shift == 0 and line.readings.size == words.size and every step in 0..words.size {
+    position = if index % 2 == 0 { step } else { words.size - 1 - step }
+    is_written_as(line.readings[position], words[step])
+  }
+}
+
+spec fn is_full_line(row: Row, shape: Shape) -> Bool {
+  row.words().size == shape.readings and every word in row.words() { is_entry(word) }
+}
+
+fn parse_line(row: Row, index: Size, shape: Shape) -> Line {
+  claim succeeds == is_full_line(row, shape)
+  claim if succeeds { is_walked_as(result, index, row) }
+  claim if fails mistake { mistake.line_number == row.number }
+
   var readings = List<Reading?>()
   for word in row.words() { readings.push(parse_reading(row, word)) }
   if readings.size != shape.readings {
@@ -172,6 +201,10 @@ fn parse_line(row: Row, index: Int, shape: Shape) -> Line {
 }
 
 fn parse_reading(row: Row, word: Str) -> Reading? {
+  claim succeeds == is_entry(word)
+  claim if succeeds { is_written_as(result, word) }
+  claim if fails mistake { mistake.line_number == row.number }
+
   if word == blank { return none }
   if Value.read(word) is some(value) and -max_reading <= value <= max_reading {
     return Reading(value)

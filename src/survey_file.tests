@@ -43,6 +43,12 @@ test "turns every second line around, with its blanks" {
   expect originals(parse(example).squares[0]) == [[1, 2.5, -3], [none, 5, 4]]
 }
 
+test "turns the fourth line around too, and counts neither comments nor empty lines" {
+  head = "side 4\nlines 4\nreadings 2\nlayout\nA\nsquare A\n"
+  survey = parse(head + "1 2\n# lunch\n3 4\n\n5 6\n7 8")
+  expect originals(survey.squares[0]) == [[1, 2], [4, 3], [5, 6], [8, 7]]
+}
+
 test "accepts a file from a Windows editor" {
   expect parse("\u{feff}" + example.replace("\n", "\r\n")) == parse(example)
 }
