@@ -1,7 +1,7 @@
 // Reads and writes a survey file. It has some settings, then the layout, then each square's
 // readings in the order that they were walked. README.md describes it.
 import ./reading { Reading, Value, is_untouched }
-import ./survey { Count, Line, Shape, Square, Survey, is_return_line }
+import ./survey { Count, Line, Shape, Square, Survey, has_shape, is_return_line }
 
 // Far beyond any soil instrument, and small enough that corrections can't overflow.
 const max_reading: Value = 1_000_000
@@ -39,7 +39,7 @@ pub fn parse(contents: [u8]) -> Survey {
   if places.is_empty() { fail rows[layout_at].mistake("the layout names no squares") }
   survey.columns = layout[0].words().size
   survey.rows = layout.size
-  survey.squares = parse_squares(blocks, places, survey.shape)
+  survey.squares = place_squares(parse_blocks(blocks, places, survey.shape), places)
   if survey.readings().is_empty() { fail rows[layout_at].mistake("every reading is blank") }
 
   survey
@@ -124,28 +124,124 @@ fn parse_layout(rows: [Row]) -> Map<Text, Place> {
   places
 }
 
-// Returns the squares in the layout's order, whichever order they were entered in.
-fn parse_squares(rows: [Row], places: Map<Text, Place>, shape: Shape) -> List<Square> {
-  var entered = Map<Text, List<Line>>(), rest = rows
-  while rest.first() is some(heading) {
-    [_, name] = heading.words() else fail heading.mistake("expected one name after \"square\"")
+// Whether the row at `at` is this square's heading, and the rows after it are its lines.
+spec fn is_entered_at(name: Str, lines: [Line], rows: [Row], at: Int) -> Bool {
+  0 <= at
+    and at + lines.size < rows.size
+    and rows[at].words() is ["square", heading]
+    and heading == name
+    and every index, line in lines { is_walked_as(line, index, rows[at + 1 + index]) }
+}
+
+// Returns the lines of each square, by its name.
+fn parse_blocks(rows: [Row], places: Map<Text, Place>, shape: Shape) -> Map<Text, List<Line>> {
+  claim if succeeds {
+    every name, lines in result {
+      places.has(name)
+        and has_shape(lines, shape)
+        and any at in 0..rows.size { is_entered_at(name, lines, rows, at) }
+    }
+  }
+
+  claim if succeeds {
+    every index in 0..rows.size {
+      any at in 0..=index { index <= at + shape.lines and is_kept(result, rows, at) }
+    }
+  }
+
+  claim if fails mistake {
+    any row in rows { row.number == mistake.line_number }
+  }
+
+  var entered = Map<Text, List<Line>>(), at = 0
+  while at < rows.size {
+    invariant 0 <= at <= rows.size
+    invariant every name, lines in entered {
+      places.has(name)
+        and has_shape(lines, shape)
+        and any start in 0..rows.size { is_entered_at(name, lines, rows, start) }
+    }
+
+    invariant every index in 0..at {
+      any start in 0..=index {
+        index <= start + shape.lines and is_kept(entered, rows, start)
+      }
+    }
+
+    heading = rows[at]
+    ["square", name] =
+      heading.words() else fail heading.mistake("expected one name after \"square\"")
     if not places.has(name) { fail heading.mistake("square {name} isn't in the layout") }
     if entered.has(name) { fail heading.mistake("square {name} is entered twice") }
 
-    (body, after) = cut_before_square(rest[1..])
-    var lines = List<Line>()
-    for index, row in body { lines.push(parse_line(row, index, shape)) }
+    (body, _) = cut_before_square(rows[at + 1..])
+    lines = parse_lines(body, shape)
     if lines.size != shape.lines {
       found = lines.size.with_noun("line", "lines")
       fail heading.mistake("square {name} has {found}, but should have {shape.lines}")
     }
 
+    prove is_entered_at(name, lines, rows, at)
     entered[name] = lines
-    rest = after
+    prove is_kept(entered, rows, at)
+    at += 1 + body.size
+  }
+
+  entered
+}
+
+spec fn is_kept(entered: Map<Text, List<Line>>, rows: [Row], at: Int) -> Bool {
+  0 <= at < rows.size
+    and rows[at].words() is [_, name]
+    and entered.get(name) is some(lines)
+    and is_entered_at(name, lines, rows, at)
+}
+
+fn parse_lines(rows: [Row], shape: Shape) -> List<Line> {
+  claim if succeeds {
+    result.size == rows.size and every index, line in result {
+      line.readings.size == shape.readings and is_walked_as(line, index, rows[index])
+    }
+  }
+
+  // It's the first bad row that's reported.
+  claim if fails mistake {
+    any at, row in rows {
+      row.number == mistake.line_number
+        and not is_full_line(row, shape)
+        and every earlier in rows[..at] { is_full_line(earlier, shape) }
+    }
+  }
+
+  var lines = List<Line>()
+  for index, row in rows { lines.push(parse_line(row, index, shape)) }
+  lines
+}
+
+// Returns the squares in the layout's order, whichever order they were entered in.
+fn place_squares(take entered: Map<Text, List<Line>>, places: Map<Text, Place>) -> List<Square> {
+  claim if succeeds {
+    every square in result {
+      (old entered).get(square.name) == square.lines
+        and places.get(square.name) is some(place)
+        and place.column == square.column
+        and place.row == square.row
+    }
+  }
+
+  claim if succeeds { result.map(square => square.name) == places.keys() }
+  claim if fails mistake {
+    any name, place in places {
+      place.line_number == mistake.line_number and not (old entered).has(name)
+    }
   }
 
   var squares = List<Square>()
   for name, place in places {
+    invariant every other, _ in places {
+      if _rest.has(other) { entered.get(other) == (old entered).get(other) }
+    }
+
     lines = entered.swap_remove(name) else fail Mistake {
       line_number: place.line_number,
       message: "square {name} is never entered",

@@ -78,6 +78,7 @@ test "reports a mistake in the layout" {
 test "reports a mistake in a square" {
   expect mistake("square A", "square B") == "14: square B is entered twice"
   expect mistake("square A", "square") == "14: expected one name after \"square\""
+  expect mistake("square A", "square\rB A") == "14: expected one name after \"square\""
   expect mistake("7 8 9", "") == "11: square B has 1 line, but should have 2"
   expect mistake("7 8 9", each("7 8", "7,,9"))
     == "12: this line has 2 readings, but should have 3 (write . for a blank)"
