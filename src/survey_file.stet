@@ -1,7 +1,9 @@
 // Reads and writes a survey file. It has some settings, then the layout, then each square's
 // readings in the order that they were walked. README.md describes it.
+part survey_file_rules
+
 import ./reading { Reading, Value, is_untouched }
-import ./survey { Count, Line, Shape, Square, Survey, has_shape, is_return_line }
+import ./survey { Count, Line, Shape, Square, Survey, has_shape, is_return_line, is_whole }
 
 // Far beyond any soil instrument, and small enough that corrections can't overflow.
 const max_reading: Value = 1_000_000
@@ -29,7 +31,21 @@ fn Row.mistake(self, message: Str) -> Mistake { Mistake { line_number: @number, 
 data Place { column: Int, row: Int, line_number: Int }
 
 pub fn parse(contents: [u8]) -> Survey {
-  rows = significant_rows(contents)
+  claim if succeeds { is_whole(result) }
+  claim if succeeds { is_read_from(result, significant_rows(contents)) }
+
+  // A mistake is reported at a line that the file has.
+  claim if fails mistake { 1 <= mistake.line_number <= contents.parts('\n').size }
+
+  parse_rows(significant_rows(contents))
+}
+
+fn parse_rows(rows: [Row]) -> Survey {
+  claim if succeeds { is_whole(result) and is_read_from(result, rows) }
+  claim if fails mistake {
+    if rows.is_empty() { mistake.line_number == 1 } else { is_at_a_row(mistake, rows) }
+  }
+
   layout_at = rows.find_where(row => row.text == "layout")
     else fail Mistake { line_number: rows.last()?.number else 1, message: "there's no layout" }
 
@@ -39,13 +55,32 @@ pub fn parse(contents: [u8]) -> Survey {
   if places.is_empty() { fail rows[layout_at].mistake("the layout names no squares") }
   survey.columns = layout[0].words().size
   survey.rows = layout.size
-  survey.squares = place_squares(parse_blocks(blocks, places, survey.shape), places)
+  survey.squares = parse_squares(blocks, places, survey.shape)
+  prove rows[layout_at + 1..][..survey.rows] == layout
+    and rows[layout_at + 1..][survey.rows..] == blocks
+  prove every square in survey.squares {
+    is_named_at(square.name, layout, square.column, square.row)
+  }
+
+  prove every y, row in layout {
+    every x, name in row.words() {
+      name == "." or any square in survey.squares { square.column == x and square.row == y }
+    }
+  }
+
+  prove is_laid_out_as(survey, layout)
   if survey.readings().is_empty() { fail rows[layout_at].mistake("every reading is blank") }
 
   survey
 }
 
 fn significant_rows(contents: [u8]) -> List<Row> {
+  claim if succeeds { are_rows_of(result, contents.parts('\n')) }
+  claim succeeds == every line in contents.parts('\n') { line.utf8() is not none }
+  claim if fails mistake {
+    contents.parts('\n').get(mistake.line_number - 1) is some(line) and line.utf8() is none
+  }
+
   var rows = List<Row>()
   for index, bytes in contents.split('\n').list() {
     line = bytes.utf8() else fail Mistake { line_number: index + 1, message: "this isn't UTF-8" }
@@ -65,6 +100,10 @@ fn cut_before_square(rows: [Row]) -> ([Row], [Row]) {
 
 // Returns a survey that has no squares yet.
 fn parse_settings(rows: [Row], layout_heading: Row) -> Survey {
+  claim if fails mistake {
+    is_at_a_row(mistake, rows) or mistake.line_number == layout_heading.number
+  }
+
   var title = "Survey", unit = "", bearing = 90.0, seen = Set<Text>()
   var side: F64? = none, lines: Count? = none, readings: Count? = none
   for row in rows {
@@ -102,6 +141,27 @@ fn parse_count(row: Row, text: Str) -> Count {
 }
 
 fn parse_layout(rows: [Row]) -> Map<Text, Place> {
+  claim if succeeds {
+    every row in rows { row.words().size == rows[0].words().size }
+  }
+
+  claim if succeeds {
+    every name, place in result {
+      is_named_at(name, rows, place.column, place.row)
+        and place.line_number == rows[place.row].number
+    }
+  }
+
+  claim if succeeds {
+    every y, row in rows {
+      every x, name in row.words() {
+        name == "." or (result.get(name) is some(place) and place.column == x and place.row == y)
+      }
+    }
+  }
+
+  claim if fails mistake { is_at_a_row(mistake, rows) }
+
   var places = Map<Text, Place>()
   width = rows.first()?.words().size else 0
   for index, row in rows {
@@ -124,13 +184,36 @@ fn parse_layout(rows: [Row]) -> Map<Text, Place> {
   places
 }
 
-// Whether the row at `at` is this square's heading, and the rows after it are its lines.
-spec fn is_entered_at(name: Str, lines: [Line], rows: [Row], at: Int) -> Bool {
-  0 <= at
-    and at + lines.size < rows.size
-    and rows[at].words() is ["square", heading]
-    and heading == name
-    and every index, line in lines { is_walked_as(line, index, rows[at + 1 + index]) }
+fn parse_squares(rows: [Row], places: Map<Text, Place>, shape: Shape) -> List<Square> {
+  claim if succeeds {
+    are_entered_as(result, rows) and are_placed_by(result, places)
+  }
+
+  claim if succeeds {
+    every square in result { has_shape(square.lines, shape) }
+  }
+
+  claim if fails mistake {
+    is_at_a_row(mistake, rows)
+      or any _, place in places { place.line_number == mistake.line_number }
+  }
+
+  entered = parse_blocks(rows, places, shape)
+  spec blocks = entered
+  squares = place_squares(entered, places)
+  prove every name, lines in blocks {
+    any square in squares { square.name == name and square.lines == lines }
+  }
+
+  prove every at in 0..rows.size {
+    if is_kept(blocks, rows, at) {
+      any square in squares {
+        is_entered_at(square.name, square.lines, rows, at) and square.lines.size == shape.lines
+      }
+    }
+  }
+
+  squares
 }
 
 // Returns the lines of each square, by its name.
@@ -149,9 +232,7 @@ fn parse_blocks(rows: [Row], places: Map<Text, Place>, shape: Shape) -> Map<Text
     }
   }
 
-  claim if fails mistake {
-    any row in rows { row.number == mistake.line_number }
-  }
+  claim if fails mistake { is_at_a_row(mistake, rows) }
 
   var entered = Map<Text, List<Line>>(), at = 0
   while at < rows.size {
@@ -190,13 +271,6 @@ fn parse_blocks(rows: [Row], places: Map<Text, Place>, shape: Shape) -> Map<Text
   entered
 }
 
-spec fn is_kept(entered: Map<Text, List<Line>>, rows: [Row], at: Int) -> Bool {
-  0 <= at < rows.size
-    and rows[at].words() is [_, name]
-    and entered.get(name) is some(lines)
-    and is_entered_at(name, lines, rows, at)
-}
-
 fn parse_lines(rows: [Row], shape: Shape) -> List<Line> {
   claim if succeeds {
     result.size == rows.size and every index, line in result {
@@ -220,16 +294,11 @@ fn parse_lines(rows: [Row], shape: Shape) -> List<Line> {
 
 // Returns the squares in the layout's order, whichever order they were entered in.
 fn place_squares(take entered: Map<Text, List<Line>>, places: Map<Text, Place>) -> List<Square> {
+  claim if succeeds { are_placed_by(result, places) }
   claim if succeeds {
-    every square in result {
-      (old entered).get(square.name) == square.lines
-        and places.get(square.name) is some(place)
-        and place.column == square.column
-        and place.row == square.row
-    }
+    every square in result { (old entered).get(square.name) == square.lines }
   }
 
-  claim if succeeds { result.map(square => square.name) == places.keys() }
   claim if fails mistake {
     any name, place in places {
       place.line_number == mistake.line_number and not (old entered).has(name)
@@ -251,31 +320,6 @@ fn place_squares(take entered: Map<Text, List<Line>>, places: Map<Text, Place>) 
   }
 
   squares
-}
-
-// Whether a word stands for a reading or a blank.
-spec fn is_entry(word: Str) -> Bool {
-  word == "." or (Value.read(word) is some(value) and -1_000_000 <= value <= 1_000_000)
-}
-
-// Whether this is exactly the reading or the blank that was written, with nothing removed.
-spec fn is_written_as(slot: Reading?, word: Str) -> Bool {
-  reading = slot else return word == "."
-  word != "." and Value.read(word) == reading.original and is_untouched(reading)
-}
-
-// Whether a square's line has the row's readings, from left to right. The second line, the fourth
-// and so on were walked from right to left.
-spec fn is_walked_as(line: Line, index: Int, row: Row) -> Bool {
-  words = row.words()
-  line.shift == 0 and line.readings.size == words.size and every step in 0..words.size {
-    position = if index % 2 == 0 { step } else { words.size - 1 - step }
-    is_written_as(line.readings[position], words[step])
-  }
-}
-
-spec fn is_full_line(row: Row, shape: Shape) -> Bool {
-  row.words().size == shape.readings and every word in row.words() { is_entry(word) }
 }
 
 fn parse_line(row: Row, index: Size, shape: Shape) -> Line {
