@@ -36,7 +36,21 @@ type Failure = bad_survey(Text) | read_failed(Text) | would_overwrite(Text) | wr
 data Output { name: Text, contents: Text }
 data Results { summary: Text, outputs: List<Output> }
 
+fn Output.path_in(self, folder: Path) -> Path { "{folder}/{@name}" }
+
 fn clean_file(path: Path, options: cleaning.Options, folder: Path) {
+  // Nothing is saved to a place until it's been found not to be the survey file.
+  claim before io.save(target, _, _) { io.is_same_file(path, target) returned false }
+  claim never uses files except [files.read, io.make_folders, io.save]
+
+  // A survey with a mistake in it gives no results.
+  claim before io.save(_, _, _) { survey_file.parse returned _ }
+
+  // What's cleaned is the survey that was read, with the options that were given.
+  claim before cleaning.clean(entered, used) {
+    used == options and last survey_file.parse returned parsed and identical(parsed, entered)
+  }
+
   contents = io.read(path) catch e { fail Failure.read_failed("{e}") }
   survey = survey_file.parse(contents) catch e {
     fail Failure.bad_survey("line {e.line_number}: {e.message}")
@@ -69,8 +83,12 @@ fn process(entered: Survey, options: cleaning.Options) -> Results {
 }
 
 fn refuse_to_overwrite(input: Path, outputs: [Output], folder: Path) {
-  for output in outputs {
-    is_input = io.is_same_file(input, "{folder}/{output.name}") catch e {
+  for at, output in outputs {
+    invariant every earlier in outputs[..at] {
+      io.is_same_file(input, earlier.path_in(folder)) returned false
+    }
+
+    is_input = io.is_same_file(input, output.path_in(folder)) catch e {
       fail Failure.write_failed("{e}")
     }
 
@@ -83,7 +101,7 @@ fn refuse_to_overwrite(input: Path, outputs: [Output], folder: Path) {
 fn deliver(results: Results, folder: Path) {
   {
     io.make_folders(folder)
-    for output in results.outputs { io.save("{folder}/{output.name}", output.contents) }
+    for output in results.outputs { io.save(output.path_in(folder), output.contents) }
   } catch e {
     fail Failure.write_failed("{e}")
   }

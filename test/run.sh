@@ -29,6 +29,26 @@ expect_text site/truth.svg 'Practice site 7'
 expect_exit 0 "$PROGRAM" clean site/practice.txt --out again
 for file in again/*; do cmp "$file" "site/${file#again/}"; done
 
+# The survey file is safe under any result's name, even if it's reached through a link.
+for name in plan.svg removed.svg raw.svg readings.csv; do
+  mkdir "kept-$name"
+  cp field.txt "kept-$name/$name"
+  ln -s "kept-$name" "folder-$name"
+  ln -s "kept-$name/$name" "file-$name"
+  expect_exit 2 "$PROGRAM" clean "kept-$name/$name" --out "folder-$name"
+  expect_text err "$name would overwrite the survey file"
+  expect_exit 2 "$PROGRAM" clean "file-$name" --out "kept-$name"
+  expect_text err "$name would overwrite the survey file"
+  cmp field.txt "kept-$name/$name"
+  test "$(ls "kept-$name")" = "$name"
+done
+
+mkdir linked
+cp field.txt linked/field.txt
+ln -s field.txt linked/raw.svg
+expect_exit 2 "$PROGRAM" clean linked/field.txt --out linked
+cmp field.txt linked/field.txt
+
 expect_exit 2 "$PROGRAM" clean missing --out results
 expect_text err 'no such file or folder'
 
