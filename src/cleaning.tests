@@ -126,6 +126,19 @@ test "keeps a slanting wall across striped squares that don't match" {
 
 const slanting_villa: [u8] = embed "samples/slant.txt"
 
+// The wall that reaches C3's edge lies between lines 5 and 6, and stops there. Its fringe is about
+// as high as the stripe on line 6 of C2.
+test "leaves no false wall on any line of plain ground beside the corridor" {
+  cleaned = clean(survey_file.parse(slanting_villa))
+  (square, first, end) =
+    each((0, 0, 20), (1, 0, 20), (2, 0, 20), (6, 6, 20), (7, 0, 20), (8, 7, 20))
+  levels = cleaned.squares[square].lines[first..end].map(line => {
+    mean(line.values().filter_map(value => value))
+  })
+
+  expect levels.all(level => (level - mean(levels)).abs() < 1.0)
+}
+
 // Its walls are 15 high. Those of the corridor cross the middle row of squares on lines 10 to 12,
 // and 13 to 15.
 test "keeps both walls of a corridor that's three degrees off the lines" {

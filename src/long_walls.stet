@@ -97,33 +97,49 @@ fn Search.edge(self, square: Int, line: Int, side: Side) -> Edge {
     excess: outline.excess.abs(),
     shown: sign * outline.ends[Int(side)],
     own: [],
+    possible: [],
     beyond: [],
   }
 
   for y in first..=first + 2 * reach {
-    edge.own.push(max(sign * @end(column, y, side), 0.0))
+    own = max(sign * @end(column, y, side), 0.0)
+    edge.own.push(own)
+    edge.possible.push(max(sign * @unleveled_end(column, y, side), own))
     edge.beyond.push(max(sign * @end(column + side.step, y, side.opposite()), 0.0))
   }
 
   edge
 }
 
-// The height of the wall that's known to be at a line's end. `y` counts lines from the top of the
-// plan, since the line beside a square's first or last is in another row of squares.
+// The height of the wall that's known to be at a line's end.
 fn Search.end(self, column: Int, y: Int, side: Side) -> F64 {
-  square = @places.get((column, y.floor_div(@survey.shape.lines))) else return 0.0
-  line = y.floor_mod(@survey.shape.lines)
+  (square, line) = @locate(column, y) else return 0.0
   outline = @outlines[square][line]
   outline.ends[Int(side)] + (@walls[square][line] else outline.evident)
+}
+
+// The same, if all of the line's excess turned out to be a wall.
+fn Search.unleveled_end(self, column: Int, y: Int, side: Side) -> F64 {
+  (square, line) = @locate(column, y) else return 0.0
+  outline = @outlines[square][line]
+  outline.ends[Int(side)] + outline.excess
+}
+
+// `y` counts lines from the top of the plan, since the line beside a square's first or last is in
+// another row of squares.
+fn Search.locate(self, column: Int, y: Int) -> (Int, Int)? {
+  lines = @survey.shape.lines
+  (try @places.get((column, y.floor_div(lines))), y.floor_mod(lines))
 }
 
 // Where one end of a line meets the next square. If the line is low, everything is turned over, so
 // that ditches stand up and walls are left out.
 data Edge {
   excess: F64,
-  shown: F64,         // how far the line's end is above its level
-  own: List<F64>,     // the heights of the walls on this side, with the line itself in the middle
-  beyond: List<F64>,  // and on the other side
+  shown: F64,           // how far the line's end is above its level
+  own: List<F64>,       // the heights of the walls on this side, with the line itself in the middle
+  possible: List<F64>,  // the most that those could turn out to be
+  beyond: List<F64>,    // the heights of the walls on the other side
 }
 
 // The walls that are close enough to carry on from the line.
@@ -138,7 +154,7 @@ fn Edge.misfit(self) -> F64 {
 // The height of a wall along the line that would carry on here, if that's about the line's excess.
 fn Edge.matching_wall(self, least: F64) -> F64? {
   highest = try @arriving().max()
-  if highest <= max(least, 0.4 * @excess) { return none }
+  if highest <= max(least, 0.4 * @excess) or @is_outweighed(highest) { return none }
 
   // The wall stays on its line, moves to one beside it, or is shared between them.
   spare = @spare()
@@ -153,12 +169,24 @@ fn Edge.matching_wall(self, least: F64) -> F64? {
 }
 
 // How much of the walls beyond is left for the line, when the lines around it have had their share.
-fn Edge.spare(self) -> F64 { @carried_over(F64.infinity()) - @carried_over(0.0) }
+fn Edge.spare(self) -> F64 { @left_by(@own) }
 
-// How much of the walls beyond could carry on into this side, if the line's end had this height.
-fn Edge.carried_over(self, height: F64) -> F64 {
+// A strong wall spills onto the line beside it. That fringe may be just the height of a stripe, but
+// it can't carry on unless some line has room for the rest of the wall.
+fn Edge.is_outweighed(self, highest: F64) -> Bool {
+  room = @excess + max(@shown, 0.0)
+  highest > 1.5 * room and @left_by(@possible) > 2.0 * room
+}
+
+fn Edge.left_by(self, heights: [F64]) -> F64 {
+  @carried_over(heights, F64.infinity()) - @carried_over(heights, 0.0)
+}
+
+// How much of the walls beyond could carry on into lines of these heights, if the middle one had
+// this height instead.
+fn Edge.carried_over(self, heights: [F64], height: F64) -> F64 {
   var unclaimed = copy @beyond, total = 0.0
-  for index, own in @own {
+  for index, own in heights {
     var wanted = if index == reach { height } else { own }
     for edit available in unclaimed[max(index - 1, 0)..min(index + 2, unclaimed.size)] {
       share = min(wanted, available)

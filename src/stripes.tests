@@ -172,6 +172,23 @@ test "a high line is a stripe if what's beyond it is two lines away, low or much
   expect stripes_of(row_of([[(4, whole_wall)], [beyond]])) == [(1, 4, 20)]
 }
 
+test "a stripe isn't excused by the fringe of a strong wall that stops at the edge" {
+  (wall_line, fringe_line) = each((4, 3), (4, 5), (3, 4), (5, 4))
+  beyond = [(wall_line, wall_ending), (fringe_line, wall_ending.replace("70", "58"))]
+  expect stripes_of(row_of([[(4, "57 ".repeat(10))], beyond])) == [(1, 4, 7)]
+}
+
+test "a wall's fringe is kept when the wall carries on beside it" {
+  fringe_line = each(3, 5)
+  own_wall = each(wall_leaving, whole_wall)
+  survey = row_of([
+    [(4, own_wall), (fringe_line, "58 ".repeat(10))],
+    [(4, wall_ending), (fringe_line, wall_ending.replace("70", "58"))],
+  ])
+
+  expect stripes_of(survey) == []
+}
+
 test "a high line is a stripe if a wall merely crosses the lines beyond it" {
   width = each(1..=5)
   (first, last) = each((1, 8), (1, 3), (1, 5), (3, 5), (3, 6), (5, 8))
