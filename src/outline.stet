@@ -31,11 +31,7 @@ pub fn measure(lines: [List<F64?>], levels: [F64?], noise: Noise) -> List<Outlin
   left = Ends(lines, levels, :left)
   right = Ends(lines, levels, :right)
   List.filled_by(lines.size, index => {
-    var alike = List<F64>()
-    for other in index % 2..levels.size by 2 {
-      if other != index and levels[other] is some(level) { alike.push(level) }
-    }
-
+    alike = alike_levels(levels, index)
     excess = if (levels[index], stats.median(alike)) is (some(own), some(usual)) {
       own - usual
     } else {
@@ -50,6 +46,16 @@ pub fn measure(lines: [List<F64?>], levels: [F64?], noise: Noise) -> List<Outlin
       evident: excess.clamp(-drop, drop),
     }
   })
+}
+
+// The levels of the other lines that were walked the same way as this one.
+pub fn alike_levels(levels: [F64?], index: Int) -> List<F64> {
+  var alike = List<F64>()
+  for other in index % 2..levels.size by 2 {
+    if other != index and levels[other] is some(level) { alike.push(level) }
+  }
+
+  alike
 }
 
 // The lines near one edge of a square. Each starts at the edge, and goes in for twice `length`.

@@ -14,6 +14,9 @@ const neighborhood = 4
 const plain_share = 0.75
 const least_ground_share = 0.15
 
+// Noise alone seldom changes the share of a line that's at one level by this much.
+const telling_share = 0.15
+
 data Leveled { levels: List<F64?>, outlines: List<Outline> }
 
 // Returns the amount to remove from each line of each square, to bring it to the square's usual
@@ -33,7 +36,8 @@ pub fn find(survey: Survey, noise: Noise) -> List<List<Value>> {
 
 fn Leveled.new(square: Square, noise: Noise) -> Leveled {
   lines = square.lines.map(line => line.values())
-  rough = ground_levels(lines.map(values => values.filter_map(value => value)), noise)
+  surveyed = lines.map(values => values.filter_map(value => value))
+  rough = ground_levels(surveyed, noise)
 
   // Walls and slopes mislead that first estimate, and they carry on into the lines nearby. So take
   // away what those lines have in common, and measure again.
@@ -41,7 +45,19 @@ fn Leveled.new(square: Square, noise: Noise) -> Leveled {
     stats.differences(lines[index], shared_profile(lines, rough, index))
   })
 
-  levels = ground_levels(remainders, noise)
+  refined = ground_levels(remainders, noise)
+
+  // That overshoots on a line that lacks the walls of those around it. Such a line comes out less
+  // plain than it was, and further from the usual level, so its first estimate stands.
+  levels = List.filled_by(lines.size, index => {
+    (some(first), some(second)) = (rough[index], refined[index]) else return refined[index]
+    usual = stats.median(outline.alike_levels(refined, index)) else return second
+    plainness_lost = stats.share_near(surveyed[index], first, noise.deviation)
+      - stats.share_near(remainders[index], second, noise.deviation)
+    is_worse = plainness_lost > telling_share and (first - usual).abs() < (second - usual).abs()
+    if is_worse { first } else { second }
+  })
+
   Leveled { levels, outlines: outline.measure(lines, levels, noise) }
 }
 

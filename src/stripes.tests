@@ -189,12 +189,18 @@ test "a wall's fringe is kept when the wall carries on beside it" {
   expect stripes_of(survey) == []
 }
 
+test "a floor that covers half of several lines gives no stripe to the plain lines beside it" {
+  first = each(1..=8)
+  last = min(first + each(0..4), 8)
+  floor = List.filled_by(last + 1 - first, index => (first + index, wall_over(0, 5)))
+  expect stripes_of(row_of([floor])) == []
+}
+
 test "a high line is a stripe if a wall merely crosses the lines beyond it" {
   width = each(1..=5)
   (first, last) = each((1, 8), (1, 3), (1, 5), (3, 5), (3, 6), (5, 8))
   crossing = List.filled_by(last + 1 - first, index => (first + index, wall_over(0, width)))
-  found = stripes_of(row_of([[(4, whole_wall)], crossing]))
-  expect found.filter(((square, _, _)) => square == 1) == [(1, 4, 20)]
+  expect stripes_of(row_of([[(4, whole_wall)], crossing])) == [(1, 4, 20)]
 }
 
 test "a high line is a stripe if a wall crosses the lines beyond it at a slant" {
