@@ -27,7 +27,11 @@ data Bump { height: F64, reach: Int }
 
 // No line may have been shifted yet.
 pub fn find(survey: Survey, noise: Noise) -> List<Spike> {
-  var ground = Ground(survey), spots = find_peaks(ground, survey, noise)
+  var ground = Ground(survey)
+  peaks = find_peaks(ground, survey, noise)
+
+  // Each peak has a second turn, since other iron nearby can pass for a wall until it's set aside.
+  var spots = peaks + peaks
 
   // With each peak set aside, its fringe stands alone too, and so on outward.
   var tamed = List<(Spot, F64)>()

@@ -47,3 +47,16 @@ test "a few spikes don't pass for a wall by lying in a row" {
   expect spikes_in([wall, wall, iron, iron, iron, wall, wall, wall])
     == [(0, 2, 6, 90), (0, 3, 6, 90), (0, 4, 6, 90)]
 }
+
+test "a spike doesn't pass for a wall because of other iron a few meters away" {
+  ground = "0 ".repeat(12)
+  lines: List<Text> = [
+    ground,
+    ground,
+    "0 0 0 0 200 0 0 0 0 0 0 0",
+    "0 0 0 0 0 0 0 150 0 0 0 0",
+    "0 0 0 0 0 0 0 0 150 0 0 0",
+  ]
+  expect spikes_in(lines + List.filled(6, ground) + ["9 ".repeat(12)])
+    == [(0, 2, 4, 200), (0, 3, 7, 150), (0, 4, 8, 150)]
+}
