@@ -88,12 +88,12 @@ fn transects(square: Square, is_downward: Bool) -> List<List<F64?>> {
   List.filled_by(lines[0].size, position => lines.map(values => values[position]))
 }
 
-// The step across the seam in each transect that has readings on both sides. It looks several cells
-// deep, so that a wall along the edge isn't taken for a step, and allows for the ground's own
-// slope.
+// The step across the seam in each transect that has readings on both sides. It looks a fifth of a
+// square deep, so that a wall along the edge isn't taken for a step however many readings it
+// covers, and allows for the ground's own slope.
 fn edge_steps(before: [List<F64?>], after: [List<F64?>], noise: Noise) -> List<F64> {
   length = before[0].size
-  depth = min(max(5, length / 8), length)
+  depth = min(max(5, length / 5), length)
   slope = shared_slope(before, after)
   stats.differences(
     after.map(values => level_at_seam(values[..depth], 0, slope, noise)),

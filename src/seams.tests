@@ -22,6 +22,13 @@ test "a wall along a square's edge isn't a mismatch" {
   expect offsets_in(["0 0 0 0 0 0 9 9 | 0 0 0 0 0 0 0 0"]) == [0, 0]
 }
 
+test "nor is a wall a meter and a half wide, however close the readings are" {
+  readings = each(20, 40, 80)
+  width = readings * 3 / 40
+  ground = "0 ".repeat(readings - width)
+  expect offsets_in(["{ground}{"9 ".repeat(width)}| {"0 ".repeat(readings)}"]) == [0, 0]
+}
+
 test "squares that don't touch are matched by their levels" {
   expect offsets_in(["5 5 | . . | 9 9"]) == [-2, 0, 2]
 }
