@@ -1,5 +1,6 @@
 // These tests bury long walls, survey them with faults, and compare the plan with what was buried.
 import random { Rng }
+import ./buried_villa { bury_villa }
 import ./cleaning { clean }
 import ./sketches { sketch }
 import ./stats
@@ -95,31 +96,6 @@ test "the plan shows just the wall that was buried, whichever lines it follows" 
   expect errors.all(line => line.all(error => error.abs() <= 0.2))
 }
 
-// A range of rooms and its corridor, on a site of 60 by 60 readings. Its walls are 15 high and a
-// reading wide, so one that lies between two lines is shared by them.
-fn bury_villa(edit rng: Rng, degrees: F64) -> List<List<F64>> {
-  left = uniform(edit rng, -26.0, -14.0)
-  right = uniform(edit rng, 14.0, 26.0)
-  back = uniform(edit rng, -12.0, -6.0)
-  middle = back + uniform(edit rng, 6.0, 9.0)
-  front = middle + uniform(edit rng, 2.5, 4.0)
-  var walls = [back, middle, front].map(y => (left, y, right, y))
-  walls.extend([(left, back, left, front), (right, back, right, front)])
-  var x = left + uniform(edit rng, 5.0, 9.0)
-  while x < right - 3.0 {
-    walls.push((x, back, x, middle))
-    x += uniform(edit rng, 5.0, 9.0)
-  }
-
-  (sin, cos) = (degrees.to_radians().sin(), degrees.to_radians().cos())
-  List.filled_by(60, line => List.filled_by(60, position => {
-    (east, south) = (F64(position) - 29.5, F64(line) - 29.5)
-    (u, v) = (east * cos + south * sin, south * cos - east * sin)
-    distances = walls.map(((x1, y1, x2, y2)) => (u - u.clamp(x1, x2)).hypot(v - v.clamp(y1, y2)))
-    15.0 * max(1.0 - (distances.min() else panic("there are walls")), 0.0)
-  }))
-}
-
 // Adds noise of 1.5, and mismatched squares of 20 by 20 readings with a stripe on every line.
 fn walk(edit rng: Rng, buried: [List<F64>]) -> List<List<F64>> {
   var readings = copy buried
@@ -145,7 +121,7 @@ test "noisy villas a few degrees off the lines keep their walls, and lose their 
   degrees = each(-4, -3, -2, 1, 2, 3, 4)
   var rng = random.new(degrees), on_walls = 0, lost = 0, stripes_left = List<F64>()
   for _ in 0..6 {
-    buried = bury_villa(edit rng, F64(degrees))
+    buried = bury_villa(edit rng, F64(degrees), lines: 60, readings: 60)
     errors = errors_after_cleaning(buried, walk(edit rng, buried), width: 20, rows: 3)
     for y, line in buried {
       for x, height in line {
@@ -162,5 +138,6 @@ test "noisy villas a few degrees off the lines keep their walls, and lose their 
   }
 
   expect (stripes_left.sum(stripe => stripe * stripe) / F64(stripes_left.size)).sqrt() < 0.42
+  expect stripes_left.all(stripe => stripe.abs() < 3.0)
   expect lost * 50 < on_walls
 }

@@ -1,0 +1,202 @@
+// These tests survey a buried villa at the spacings that clubs use, at any angle and in several
+// kinds of ground. They judge each site by its worst line, since one false wall spoils a plan.
+import random { Rng }
+import ./buried_villa { bury_villa, from_middle }
+import ./cleaning { clean }
+import ./reading { Reading, Value }
+import ./stats
+import ./survey { Line, Shape, Square, Survey }
+import ./villa { uniform }
+
+const noise = 1.5
+
+// In a square of 20 meters.
+table Spacing | lines: Size | readings: Size {
+  coarse      | 20          | 20
+  medium      | 20          | 40
+  fine        | 20          | 80
+  finest      | 40          | 80
+}
+
+type Ground =
+  | level
+  | sloping      // it rises along the lines, by as much as a wall in all
+  | rolling      // the geology comes and goes
+  | ditched      // the walls were robbed, and their trenches read low
+  | obstructed   // a pond and a hedge weren't surveyed
+  | littered     // with scrap iron
+  | whole_units  // the instrument shows no decimals
+
+// Each has a list for each line of the whole site, which is three squares by three.
+data Field {
+  spacing: Spacing,
+  walls: List<List<F64>>,
+  readings: List<List<F64?>>,
+  truth: List<List<F64>>,
+}
+
+fn Field.walk(edit rng: Rng, spacing: Spacing, ground: Ground, degrees: Int) -> Field {
+  (height, width) = (3 * spacing.lines, 3 * spacing.readings)
+  sign = if ground is :ditched { -1.0 } else { 1.0 }
+  walls =
+    bury_villa(edit rng, F64(degrees), height, width).map(line => line.map(wall => sign * wall))
+  phase = uniform(edit rng, 0.0, 6.0)
+  pond = (uniform(edit rng, -20.0, 20.0), uniform(edit rng, -20.0, 20.0))
+  faults = List.filled_by(9, _ => (uniform(edit rng, 40.0, 70.0), uniform(edit rng, -4.0, 4.0)))
+  var field = Field { spacing, walls, readings: [], truth: [] }
+  for y in 0..height {
+    offsets = List.filled_by(3, column => {
+      (zero, heading_error) = faults[y / spacing.lines * 3 + column]
+      zero + F64(y % 2) * heading_error + 0.8 * rng.normal()
+    })
+
+    var readings = List<F64?>(), truth = List<F64>()
+    for x in 0..width {
+      (east, south) = (from_middle(x, width), from_middle(y, height))
+      geology = match ground {
+        :sloping => east / 4.0
+        :rolling => 3.0 * (east / 6.0 + phase).sin()
+        else => 0.0
+      }
+
+      iron = if ground is :littered and rng.chance(0.003) {
+        uniform(edit rng, 60.0, 300.0)
+      } else {
+        0.0
+      }
+
+      value = walls[y][x] + geology + iron + offsets[x / spacing.readings] + noise * rng.normal()
+      is_blank = ground is :obstructed
+        and ((east - pond.0).hypot(south - pond.1) < 5.0 or south < east - 45.0)
+      readings.push(
+        if is_blank { none } else if ground is :whole_units { value.round() } else { value }
+      )
+      truth.push(walls[y][x] + geology)
+    }
+
+    field.readings.push(readings)
+    field.truth.push(truth)
+  }
+
+  field
+}
+
+fn Field.survey(self) -> Survey {
+  shape = Shape { side: 20.0, lines: @spacing.lines, readings: @spacing.readings }
+  squares = List.filled_by(9, index => {
+    (column, row) = (index % 3, index / 3)
+    lines = @readings[row * shape.lines..][..shape.lines].map(line => Line {
+      readings: line[column * shape.readings..][..shape.readings].map(slot => slot.map(displayed)),
+    })
+
+    Square { name: "S{index + 1}", column, row, lines }
+  })
+
+  Survey { title: "Field", unit: "ohm", bearing: 90.0, shape, columns: 3, rows: 3, squares }
+}
+
+fn displayed(value: F64) -> Reading {
+  Reading(Value.units(100_000 * ((10.0 * value).round().to_int() else panic("it's small"))))
+}
+
+// How far a plan is from the truth.
+data Score {
+  stripes: List<F64> = [],  // how far each line that's mostly ground is out, within its square
+  worst_square: F64 = 0.0,
+  worst_reading: F64 = 0.0,
+  on_walls: Int = 0,
+  lost: Int = 0,  // wall readings that have lost over half their height
+  shifted: Int = 0,
+}
+
+fn Score.worst_line(self) -> F64 { @stripes.max() else panic("there's plain ground") }
+
+fn Score.usual_line(self) -> F64 { median(@stripes) }
+
+fn Field.score(self) -> Score {
+  cleaned = clean(@survey())
+
+  // For each line of each square, each reading's error and the wall that's under it.
+  errors = cleaned.squares.map(square => List.filled_by(square.lines.size, index => {
+    y = square.row * @spacing.lines + index
+    var found = List<(F64, F64)>()
+    for position, slot in square.lines[index].readings {
+      x = square.column * @spacing.readings + position
+      if slot is some(reading) {
+        found.push((F64(reading.cleaned) - @truth[y][x], @walls[y][x]))
+      }
+    }
+
+    found
+  }))
+
+  // The instrument's zero is arbitrary, so the whole plan may be higher or lower than the truth.
+  levels = errors.map(square => median(square.flat_map(line => line.map(pair => pair.0))))
+  zero = median(levels)
+  var score = Score {}
+  score.shifted = cleaned.squares.sum(square => square.lines.count(line => line.shift != 0))
+  for index, square in errors {
+    score.worst_square = max(score.worst_square, (levels[index] - zero).abs())
+    for line in square {
+      for (error, wall) in line {
+        score.worst_reading = max(score.worst_reading, (error - zero).abs())
+        if wall.abs() < 10.0 { continue }
+        score.on_walls += 1
+        if (error - zero) / wall < -0.5 { score.lost += 1 }
+      }
+
+      is_mostly_ground = 10 * line.count(((_, wall)) => wall.abs() > 3.0) < 3 * line.size
+      if is_mostly_ground and 2 * line.size >= @spacing.readings {
+        score.stripes.push((line.sum(pair => pair.0) / F64(line.size) - levels[index]).abs())
+      }
+    }
+  }
+
+  score
+}
+
+fn median(values: [F64]) -> F64 { stats.median(values) else panic("it was surveyed") }
+
+// Surveys a site at each of these angles to the lines.
+fn scores(spacing: Spacing, ground: Ground, angles: [Int]) -> List<Score> {
+  angles.map(degrees => {
+    var rng = random.new(1000 * Int(spacing) + 100 * Int(ground) + degrees)
+    Field.walk(edit rng, spacing, ground, degrees).score()
+  })
+}
+
+// Noise alone leaves the usual line of n readings out by about 0.7 * noise / sqrt(n).
+test "on level ground, no site has a false wall at any angle" {
+  set_time_limit(120s)
+  spacing = each(Spacing.all)
+  angles = [-4, -3, -2, -1, 0, 1, 2, 3, 4, 6, -8, 12, -18, 25, -35, 45, -55, 65, -80, 87, -89, 90]
+  for score in scores(spacing, :level, angles) {
+    expect score.worst_line() < 2.0 * noise
+    expect score.usual_line() < noise / F64(spacing.readings).sqrt()
+    expect score.worst_square < noise
+    expect score.lost * 10 < score.on_walls
+  }
+}
+
+// Noise alone leaves a site's worst reading out by about 6.5.
+test "in any kind of ground, the plan has the walls and nothing else" {
+  set_time_limit(120s)
+  spacing = each(Spacing.all)
+  ground = each(Ground.all.filter(ground => ground is not :level))
+  sites = scores(spacing, ground, [0, 1, -2, 3, -6, 10, -20, 45, -70, 87, 90])
+
+  // Geology that rolls is partly taken for stripes and mismatches.
+  square_limit = if ground is :rolling { 2.25 * noise } else { noise }
+  for score in sites {
+    expect score.worst_line() < 2.5 * noise
+    expect score.worst_square < square_limit
+    expect score.worst_reading < 12.0
+    expect score.lost * 8 < score.on_walls
+  }
+
+  expect sites.count(score => score.worst_line() > 2.0 * noise) <= 1
+  expect sites.sum(score => score.lost) * 50 < sites.sum(score => score.on_walls)
+
+  // None of these lines is out of step.
+  expect sites.sum(score => score.shifted) * 100 < sites.size * 9 * spacing.lines
+}
