@@ -27,6 +27,12 @@ type Ground =
   | littered     // with scrap iron
   | whole_units  // the instrument shows no decimals
 
+// Faults besides those that every survey has.
+data Walker {
+  lag: Int = 0,            // every return line needs moving this many readings to the right
+  stray_share: F64 = 0.0,  // of the lines have a strong stripe of their own
+}
+
 // Each has a list for each line of the whole site, which is three squares by three.
 data Field {
   spacing: Spacing,
@@ -35,11 +41,20 @@ data Field {
   truth: List<List<F64>>,
 }
 
-fn Field.walk(edit rng: Rng, spacing: Spacing, ground: Ground, degrees: Int) -> Field {
+fn Field.walk(
+  edit rng: Rng,
+  spacing: Spacing,
+  ground: Ground,
+  degrees: Int,
+  walker: Walker,
+) -> Field {
   (height, width) = (3 * spacing.lines, 3 * spacing.readings)
   sign = if ground is :ditched { -1.0 } else { 1.0 }
-  walls =
-    bury_villa(edit rng, F64(degrees), height, width).map(line => line.map(wall => sign * wall))
+  buried = bury_villa(edit rng, F64(degrees), height, width)
+  walls = List.filled_by(height, y => List.filled_by(width, x => {
+    sign * (buried[y].get(x + y % 2 * walker.lag) else 0.0)
+  }))
+
   phase = uniform(edit rng, 0.0, 6.0)
   pond = (uniform(edit rng, -20.0, 20.0), uniform(edit rng, -20.0, 20.0))
   faults = List.filled_by(9, _ => (uniform(edit rng, 40.0, 70.0), uniform(edit rng, -4.0, 4.0)))
@@ -47,7 +62,9 @@ fn Field.walk(edit rng: Rng, spacing: Spacing, ground: Ground, degrees: Int) -> 
   for y in 0..height {
     offsets = List.filled_by(3, column => {
       (zero, heading_error) = faults[y / spacing.lines * 3 + column]
-      zero + F64(y % 2) * heading_error + 0.8 * rng.normal()
+      is_stray = walker.stray_share > 0.0 and rng.chance(walker.stray_share)
+      stray = if is_stray { uniform(edit rng, -12.0, 12.0) } else { 0.0 }
+      zero + F64(y % 2) * heading_error + 0.8 * rng.normal() + stray
     })
 
     var readings = List<F64?>(), truth = List<F64>()
@@ -158,10 +175,15 @@ fn Field.score(self) -> Score {
 fn median(values: [F64]) -> F64 { stats.median(values) else panic("it was surveyed") }
 
 // Surveys a site at each of these angles to the lines.
-fn scores(spacing: Spacing, ground: Ground, angles: [Int]) -> List<Score> {
+fn scores(
+  spacing: Spacing,
+  ground: Ground,
+  angles: [Int],
+  walker: Walker = Walker {},
+) -> List<Score> {
   angles.map(degrees => {
     var rng = random.new(1000 * Int(spacing) + 100 * Int(ground) + degrees)
-    Field.walk(edit rng, spacing, ground, degrees).score()
+    Field.walk(edit rng, spacing, ground, degrees, walker).score()
   })
 }
 
@@ -199,4 +221,41 @@ test "in any kind of ground, the plan has the walls and nothing else" {
 
   // None of these lines is out of step.
   expect sites.sum(score => score.shifted) * 100 < sites.size * 9 * spacing.lines
+}
+
+// About 1 line in 9 has a stripe of over twice the noise here. README.md says when one is kept.
+test "strong stray stripes are leveled, apart from a few that pass for walls" {
+  set_time_limit(120s)
+  angles = [0, 1, -2, 3, -6, 10, -20, 45, -70, 87, 90]
+  sites = scores(each(Spacing.all), :level, angles, Walker { stray_share: 0.15 })
+  stripes = sites.flat_map(score => score.stripes)
+  expect stripes.count(stripe => stripe > 2.0 * noise) * 180 < stripes.size
+  expect sites.sum(score => score.lost) * 15 < sites.sum(score => score.on_walls)
+}
+
+// A wall that runs diagonally agrees as well with the lines beside it either way, so those are
+// often left as they were entered.
+test "late return lines are put back in step where they cross walls squarely" {
+  set_time_limit(120s)
+  spacing = each(Spacing.all)
+  lag = each(-1, 1) * spacing.readings / 20
+  var crossing = 0, mended = 0, disturbed = 0
+  for degrees in [0, 3, 70, 90] {
+    var rng = random.new(degrees)
+    field = Field.walk(edit rng, spacing, :level, degrees, Walker { lag })
+    for square in clean(field.survey()).squares {
+      for index, line in square.lines {
+        walls = field.walls[square.row * spacing.lines + index].chunks(spacing.readings).list()
+        if index % 2 == 0 {
+          if line.shift != 0 { disturbed += 1 }
+        } else if walls[square.column].any(wall => wall > 7.0) {
+          crossing += 1
+          if line.shift == lag { mended += 1 }
+        }
+      }
+    }
+  }
+
+  expect crossing >= 80 and mended * 3 >= crossing * 2
+  expect disturbed <= 2
 }
