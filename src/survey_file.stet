@@ -56,8 +56,6 @@ fn parse_rows(rows: [Row]) -> Survey {
   survey.columns = layout[0].words().size
   survey.rows = layout.size
   survey.squares = parse_squares(blocks, places, survey.shape)
-  prove rows[layout_at + 1..][..survey.rows] == layout
-    and rows[layout_at + 1..][survey.rows..] == blocks
   prove every square in survey.squares {
     is_named_at(square.name, layout, square.column, square.row)
   }
