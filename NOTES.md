@@ -1,7 +1,9 @@
 # Notes
 
 ## Open questions
-None.
+- Should an empty cell between commas be a mistake? Today several separators in a row count as one,
+  so `7,,8,9` is read as three readings, and accepted if a line has three. An empty cell is never
+  taken for a blank, so a line that it leaves short is refused.
 
 ## Rules that must always hold
 1. A reading's cleaned value plus its removed value is exactly the number that we entered, wherever
@@ -26,7 +28,9 @@ None.
   across a corner.
 - A wall along a whole line is kept at the height that it has where it carries on, and the rest is
   the line's stripe. A difference that noise could explain is left in, unless the stripes vary more.
-- A wall that one line already carries on doesn't excuse a stripe on the line beside it.
+- A wall that one line already carries on doesn't excuse a stripe on the line beside it. Nor
+  does the fringe of a strong wall that stops at the square's edge.
+- The step between two squares is measured over a fifth of each, or five readings if that's more.
 - Squares that share no surveyed edge with the rest are matched by the level of their plain ground.
 - A spike is at least twice as strong as the site's walls, and ends within a few meters. It's
   replaced by the ground around it, or by the wall that runs through it.
