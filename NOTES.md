@@ -1,6 +1,10 @@
 # Notes
 
 ## Open questions
+- When walls of one height stop at both ends of a line that's only a little high, is that line a
+  wall? Rule 8 says yes, so today a line that reads 52, on ground of 50 and between walls of 70, is
+  raised to 70. That's right if its stripe is -18, and makes up a wall if its stripe is 2. Refusing
+  lines that stand out by under a quarter of the wall would be safer, but would narrow rule 8.
 - Should an empty cell between commas be a mistake? Today several separators in a row count as one,
   so `7,,8,9` is read as three readings, and accepted if a line has three. An empty cell is never
   taken for a blank, so a line that it leaves short is refused.
