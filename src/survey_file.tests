@@ -75,6 +75,11 @@ test "reports a mistake in the layout" {
   expect mistake("A .\n  . B", "") == "7: the layout names no squares"
 }
 
+test "reports a slip in the word layout at its own line" {
+  expect mistake("layout", each("Layout", "layot", "layout:", "layout A"))
+    == "7: expected a setting, or \"layout\" on a line of its own"
+}
+
 test "reports a mistake in a square" {
   expect mistake("square A", "square B") == "14: square B is entered twice"
   expect mistake("square A", "square") == "14: expected one name after \"square\""
