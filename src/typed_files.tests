@@ -114,7 +114,8 @@ fn spoiled(line: Typed) -> List<Text> {
       ]
       words.map(word => word + rest) + ["{text} 5", ". {text}", ",{rest}", "{text} # wet"]
     }
-    :layout | :remark => []
+    :layout => ["x{text}", "{text}x", "{text} 9", text.upper_ascii()]
+    :remark => []
   }
 }
 
@@ -122,10 +123,9 @@ test "a slip in any line is reported with that line's number" (seed: Int) {
   var rng = random.new(seed)
   typed = type_out(edit rng, invent(edit rng))
   for index, line in typed {
-    slips = spoiled(line)
-    if slips.is_empty() { continue }
+    if line.kind is :remark { continue }
     var slipped = copy typed
-    slipped[index].text = pick(edit rng, slips)
+    slipped[index].text = pick(edit rng, spoiled(line))
     expect reported_line(file_of(edit rng, slipped)) == index + 1
   }
 }
@@ -159,4 +159,11 @@ test "a heading that's missed is never guessed at" (seed: Int) {
       expect parse(file_of(edit rng, typed[..index] + typed[index + 1..])) fails Mistake { .. }
     }
   }
+}
+
+test "if the word layout is missed, that's reported where the layout starts" (seed: Int) {
+  var rng = random.new(seed)
+  typed = type_out(edit rng, invent(edit rng)).filter(line => line.kind is not :layout)
+  first = typed.find_where(line => line.kind is :names) else panic("there's a layout")
+  expect reported_line(file_of(edit rng, typed)) == first + 1
 }
