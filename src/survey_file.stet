@@ -16,6 +16,8 @@ const separators = ascii_set(" \t,")
 
 pub data Mistake { line_number: Int, message: Text }
 
+type Setting = title | unit | bearing | side | lines | readings
+
 // A line of the file that isn't empty or a comment.
 data Row { number: Int, text: Str }
 
@@ -46,9 +48,7 @@ fn parse_rows(rows: [Row]) -> Survey {
     if rows.is_empty() { mistake.line_number == 1 } else { is_at_a_row(mistake, rows) }
   }
 
-  layout_at = rows.find_where(row => row.text == "layout")
-    else fail Mistake { line_number: rows.last()?.number else 1, message: "there's no layout" }
-
+  layout_at = rows.find_where(row => row.text == "layout") else fail missing_layout(rows)
   var survey = parse_settings(rows[..layout_at], rows[layout_at])
   (layout, blocks) = cut_before_square(rows[layout_at + 1..])
   places = parse_layout(layout)
@@ -70,6 +70,19 @@ fn parse_rows(rows: [Row]) -> Survey {
   if survey.readings().is_empty() { fail rows[layout_at].mistake("every reading is blank") }
 
   survey
+}
+
+// The word "layout" belongs where the settings stop, so that's the line to look at.
+fn missing_layout(rows: [Row]) -> Mistake {
+  claim if rows.is_empty() { result.line_number == 1 } else { is_at_a_row(result, rows) }
+
+  for row in rows {
+    if Setting.from_name(row.text.words().first() else "") is none {
+      return row.mistake("expected a setting, or \"layout\" on a line of its own")
+    }
+  }
+
+  Mistake { line_number: rows.last()?.number else 1, message: "there's no layout" }
 }
 
 fn significant_rows(contents: [u8]) -> List<Row> {
@@ -108,14 +121,14 @@ fn parse_settings(rows: [Row], layout_heading: Row) -> Survey {
     [name, value] = row.text.words_n(2) else fail row.mistake("expected a setting and its value")
     if seen.has(name) { fail row.mistake("{name} is set twice") }
     seen.add(name)
-    match name {
-      "title" => title = value
-      "unit" => unit = value
-      "bearing" => bearing = parse_between(row, value, 0.0, 360.0)
-      "side" => side = parse_between(row, value, 0.01, 10_000.0)
-      "lines" => lines = parse_count(row, value)
-      "readings" => readings = parse_count(row, value)
-      else => fail row.mistake("there's no setting called \"{name}\"")
+    setting = Setting.from_name(name) else fail row.mistake("there's no setting called \"{name}\"")
+    match setting {
+      :title => title = value
+      :unit => unit = value
+      :bearing => bearing = parse_between(row, value, 0.0, 360.0)
+      :side => side = parse_between(row, value, 0.01, 10_000.0)
+      :lines => lines = parse_count(row, value)
+      :readings => readings = parse_count(row, value)
     }
   }
 

@@ -65,7 +65,8 @@ test "reports a mistake in the settings" {
 }
 
 test "reports a mistake in the layout" {
-  expect mistake("layout", "") == "16: there's no layout"
+  expect mistake("layout", "") == "8: expected a setting, or \"layout\" on a line of its own"
+  expect parse("side 3\nlines 2") fails Mistake { line_number: 2, message: "there's no layout" }
   expect mistake(". B", "B")
     == "9: this row of the layout isn't as long as the first (write . for no square)"
   expect mistake(". B", "A B") == "9: A is in the layout twice"
