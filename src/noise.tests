@@ -1,3 +1,5 @@
+import random
+import ./cleaning { clean }
 import ./practice
 import ./sketches { sketch }
 
@@ -9,6 +11,24 @@ test "finds the instrument's noise in spite of the walls and the faults" {
 test "steady readings still have a little noise" {
   expect Noise.measure(sketch(["10 10", "30 30"])) == Noise { deviation: 0.5, resolution: 1 }
   expect Noise.measure(sketch(["0.25"])) == Noise { deviation: 0.005, resolution: 0.01 }
+}
+
+// Plain ground that's so steady that most readings are the same, and the rest are a step away.
+fn flickering(seed: Int, step: Value, wobble: F64) -> List<List<Value>> {
+  var rng = random.new(seed)
+  List.filled_by(20, _ => List.filled_by(20, _ => {
+    50 + step * ((wobble * rng.normal()).round().to_int() else panic("it's small"))
+  }))
+}
+
+fn survey_of(lines: [List<Value>]) -> Survey {
+  sketch(lines.map(line => line.map(value => value.text()).join(" ")))
+}
+
+test "one reading with an extra decimal doesn't turn flicker into stagger" {
+  var lines = flickering(1, step: 1, wobble: 0.4)
+  lines[7][7] = 50.5
+  expect clean(survey_of(lines)).squares[0].lines.count(line => line.shift != 0) == 0
 }
 
 expect Noise { deviation: 1.0, resolution: 0.1 }.correction(-1.23456) == -1.23
