@@ -31,5 +31,24 @@ test "one reading with an extra decimal doesn't turn flicker into stagger" {
   expect clean(survey_of(lines)).squares[0].lines.count(line => line.shift != 0) == 0
 }
 
+type Percent = Int where 25 <= it <= 100
+type Index = Int where 0 <= it <= 19
+
+test "the noise is about right, whatever the instrument's step and however a few are written" (
+  seed: Int,
+  percent: Percent,
+  finer: [(Index, Index, u8); 3],
+) {
+  step: Value = each(1, 0.5, 0.1, 0.05, 0.001)
+  wobble = F64(percent) / 100.0
+  var lines = flickering(seed, step, wobble)
+  for (line, position, thousandths) in finer {
+    lines[line][position] += step.div(1000, :down) * Int(thousandths)
+  }
+
+  steps = Noise.measure(survey_of(lines)).deviation / F64(step)
+  expect 0.7 * wobble < steps < 1.1
+}
+
 expect Noise { deviation: 1.0, resolution: 0.1 }.correction(-1.23456) == -1.23
 expect Noise { deviation: 1.0, resolution: 0.000_001 }.correction(0.000_001_2) == 0.000_001
