@@ -25,7 +25,7 @@
 - The cleaned plan keeps the site's usual level, and isn't moved to zero.
 - Corrections are rounded to one more decimal than the readings have, up to six. Readings never are.
 - Every threshold is a multiple of the noise that's measured in the survey. That's taken to be at
-  least half of the readings' last decimal place.
+  least half of the step that most readings change by: 1, 0.5, 0.1, 0.05 and so on.
 - Leveling brings all of a square's lines to one level, so it removes a slope across the lines along
   with the instrument's drift. A slope along the lines is kept.
 - The line beside a square's first or last is in the next row of squares, so a wall can carry on
