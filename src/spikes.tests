@@ -60,3 +60,12 @@ test "a spike doesn't pass for a wall because of other iron a few meters away" {
   expect spikes_in(lines + List.filled(6, ground) + ["9 ".repeat(12)])
     == [(0, 2, 4, 200), (0, 3, 7, 150), (0, 4, 8, 150)]
 }
+
+test "iron in a field with no walls is tamed, even if three pieces happen to lie close" {
+  iron = [(1, 2), (2, 5), (3, 3), (8, 12), (12, 3), (14, 16), (17, 9), (5, 18)]
+  lines = List.filled_by(20, y => {
+    List.filled_by(20, x => if iron.has((y, x)) { "200" } else { "0" }).join(" ")
+  })
+
+  expect spikes_in(lines) == iron.sorted().map(((y, x)) => (0, y, x, Value(200)))
+}
