@@ -1,4 +1,6 @@
+import random
 import ./sketches { sketch }
+import ./villa { uniform }
 
 const plain = "0 0 0 0 0 0 0 0"
 const wall = "0 0 9 0 0 0 0 0"
@@ -68,4 +70,42 @@ test "iron in a field with no walls is tamed, even if three pieces happen to lie
   })
 
   expect spikes_in(lines) == iron.sorted().map(((y, x)) => (0, y, x, Value(200)))
+}
+
+type Building = nothing | faint_room | room | short_wall
+
+fn Building.height_at(self, x: Int, y: Int) -> F64 {
+  is_on_room = max((x - 20).abs(), (y - 20).abs()) == 8
+  match self {
+    :faint_room if is_on_room => 4.0
+    :room if is_on_room => 15.0
+    :short_wall if y == 20 and 18 <= x < 23 => 25.0
+    else => 0.0
+  }
+}
+
+// The noise is 1.5, and 1 reading in 100 has iron. A few pieces can line up and pass for a wall.
+test "the iron is tamed and the walls are kept, however few or faint the walls are" {
+  building = each(Building.all)
+  width = each(40, 80)
+  var rng = random.new(each(1..=10)), iron = Set<(Int, Int)>()
+  lines = List.filled_by(40, y => {
+    values = List.filled_by(width, x => {
+      height = building.height_at(x, y)
+      if height == 0.0 and rng.chance(0.01) { iron.add((x, y)) }
+      height
+        + 1.5 * rng.normal()
+        + if iron.has((x, y)) { uniform(edit rng, 100.0, 300.0) } else { 0.0 }
+    })
+
+    values.map(value => value.to_fixed(1)).join(" ")
+  })
+
+  tamed = spikes_in(lines).map(((_, y, x, _)) => (x, y))
+  expect 4 * iron.count(spot => not tamed.has(spot)) <= iron.size
+
+  // A reading beside a piece of iron may be taken for its fringe.
+  for (x, y) in tamed {
+    expect iron.any(((iron_x, iron_y)) => (x - iron_x).abs() <= 2 and (y - iron_y).abs() <= 2)
+  }
 }
