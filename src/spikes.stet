@@ -55,7 +55,7 @@ pub fn find(survey: Survey, noise: Noise) -> List<Spike> {
 
 // The readings that are too strong to be this site's walls, with the strongest last.
 fn find_peaks(ground: Ground, survey: Survey, noise: Noise) -> List<Spot> {
-  var heights = List<(Spot, F64)>(), wall_heights = List<F64>()
+  var heights = List<(Spot, F64)>(), long = List<F64>(), short = List<F64>()
   for square in survey.squares {
     corner = Spot { x: square.column * ground.width, y: square.row * ground.height }
     for line in 0..ground.height {
@@ -63,14 +63,29 @@ fn find_peaks(ground: Ground, survey: Survey, noise: Noise) -> List<Spot> {
         spot = corner.moved(position, line)
         bump = ground.bump(spot, least_wall * noise.deviation) else continue
         heights.push((spot, bump.height.abs()))
-        if bump.reach >= ground.rings { wall_heights.push(bump.height.abs()) }
+        edit alike = if bump.reach >= ground.rings { long } else { short }
+        alike.push(bump.height.abs())
       }
     }
   }
 
-  threshold = max(least_spike * noise.deviation, contrast * (stats.median(wall_heights) else 0.0))
+  threshold = max(least_spike * noise.deviation, contrast * (wall_height(long, short) else 0.0))
   heights.retain(((_, height)) => height > threshold)
   heights.sorted_by(((_, height)) => height).map(((spot, _)) => spot)
+}
+
+// The height of the site's walls, from those of the readings that carry on and those that don't.
+// Scattered iron seems to carry on here and there by chance, so a height only counts if at least
+// half of the readings that are about that strong carry on.
+fn wall_height(take long: List<F64>, take short: List<F64>) -> F64? {
+  long.sort_by(height => height)
+  short.sort_by(height => height)
+  stats.median(long.filter(height => count_about(long, height) >= count_about(short, height)))
+}
+
+fn count_about(ascending: [F64], height: F64) -> Int {
+  ascending.partition_point(other => other <= height * contrast)
+    - ascending.partition_point(other => other < height / contrast)
 }
 
 fn Spot.moved(self, dx: Int, dy: Int) -> Spot { Spot { x: @x + dx, y: @y + dy } }
