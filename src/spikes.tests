@@ -72,6 +72,13 @@ test "iron in a field with no walls is tamed, even if three pieces happen to lie
   expect spikes_in(lines) == iron.sorted().map(((y, x)) => (0, y, x, Value(200)))
 }
 
+test "iron beside a short wall doesn't take the wall with it" {
+  var lines = List.filled(10, Text(plain))
+  lines[4] = "0 0 0 200 0 0 0 0"
+  lines[5] = "0 9 9 9 9 9 0 0"
+  expect spikes_in(lines).filter(spike => spike.3 != 0) == [(0, 4, 3, 200)]
+}
+
 type Building = nothing | faint_room | room | short_wall
 
 fn Building.height_at(self, x: Int, y: Int) -> F64 {
