@@ -116,3 +116,33 @@ test "the iron is tamed and the walls are kept, however few or faint the walls a
     expect iron.any(((iron_x, iron_y)) => (x - iron_x).abs() <= 2 and (y - iron_y).abs() <= 2)
   }
 }
+
+type Length = Int where 3 <= it <= 9
+type Near = Int where 8 <= it <= 20
+
+// The wall is 9 high, and the site's other wall, along the top, is too.
+test "iron never changes a wall that's more than a reading away from it" (
+  length: Length,
+  is_room: Bool,
+  iron_x: Near,
+  iron_y: Near,
+) {
+  (width, depth) = if is_room { (length, length) } else { each((length, 1), (1, length)) }
+  lines = List.filled_by(24, y => {
+    values = List.filled_by(24, x => {
+      (across, down) = (x - 10, y - 10)
+      is_within = 0 <= across < width and 0 <= down < depth
+      is_inside = 0 < across < width - 1 and 0 < down < depth - 1
+      height = if y == 0 or (is_within and not is_inside) { 9 } else { 0 }
+      height + if (x, y) == (iron_x, iron_y) { 200 } else { 0 }
+    })
+
+    values.map(value => "{value}").join(" ")
+  })
+
+  found = spikes_in(lines)
+  expect found.any(((_, y, x, amount)) => (x, y) == (iron_x, iron_y) and amount > 190)
+  for (_, y, x, amount) in found {
+    expect amount == 0 or ((x - iron_x).abs() <= 1 and (y - iron_y).abs() <= 1)
+  }
+}
