@@ -37,8 +37,9 @@
 - The step between two squares is measured over a fifth of each, or five readings if that's more.
 - Squares that share no surveyed edge with the rest are matched by the level of their plain ground.
 - A spike is at least twice as strong as the site's walls, and ends within a few meters. It's
-  replaced by the ground around it, or by the wall that runs through it. A few pieces of iron that
-  line up by chance, among more that don't, aren't counted as the site's walls.
+  replaced by the ground around it, or by the wall that runs through it. Its fringe goes with it,
+  as far as that fades. A few pieces of iron that line up by chance, among more that don't, aren't
+  counted as the site's walls.
 - A line moves by a whole number of readings, and by no more than a third of its length. One that
   crosses nothing gives no sign of being out of step, so it usually stays where it was entered.
 - A reading that a shift carries past its square's edge, or onto unsurveyed ground, stays in the

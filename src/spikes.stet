@@ -13,6 +13,9 @@ const least_fringe = 3.0
 // A spike is this many times as strong as the walls, and as whatever carries on from it.
 const contrast = 2.0
 
+// Each reading of a spike's fringe is at most this share of one beside it. A wall doesn't fade.
+const fading = 0.7
+
 // Lines haven't been put in step yet, so a wall may carry on this many cells to one side.
 const stagger_allowance = 4
 
@@ -28,21 +31,22 @@ data Bump { height: F64, reach: Int }
 // No line may have been shifted yet.
 pub fn find(survey: Survey, noise: Noise) -> List<Spike> {
   var ground = Ground(survey)
-  peaks = find_peaks(ground, survey, noise)
+  (peaks, threshold) = find_peaks(ground, survey, noise)
 
   // Each peak has a second turn, since other iron nearby can pass for a wall until it's set aside.
-  var spots = peaks + peaks
+  var spots = (peaks + peaks).map(peak => (peak, F64.infinity()))
 
-  // With each peak set aside, its fringe stands alone too, and so on outward.
+  // With each peak set aside, its fringe stands alone too, and so on outward while it fades.
   var tamed = List<(Spot, F64)>()
-  while spots.pop() is some(spot) {
+  while spots.pop() is some((spot, height_beside)) {
     value = ground.at(spot) else continue
     bump = ground.bump(spot, least_fringe * noise.deviation) else continue
     if bump.reach == ground.cluster_rings() { continue }
+    if bump.height.abs() <= threshold and bump.height / height_beside > fading { continue }
     tamed.push((spot, value))
     ground.set_aside(spot)
     for dy in -1..=1 {
-      for dx in -1..=1 { spots.push(spot.moved(dx, dy)) }
+      for dx in -1..=1 { spots.push((spot.moved(dx, dy), bump.height)) }
     }
   }
 
@@ -53,8 +57,9 @@ pub fn find(survey: Survey, noise: Noise) -> List<Spike> {
   })
 }
 
-// The readings that are too strong to be this site's walls, with the strongest last.
-fn find_peaks(ground: Ground, survey: Survey, noise: Noise) -> List<Spot> {
+// The readings that are too strong to be this site's walls, with the strongest last, and the height
+// that they're all above.
+fn find_peaks(ground: Ground, survey: Survey, noise: Noise) -> (List<Spot>, F64) {
   var heights = List<(Spot, F64)>(), long = List<F64>(), short = List<F64>()
   for square in survey.squares {
     corner = Spot { x: square.column * ground.width, y: square.row * ground.height }
@@ -71,7 +76,7 @@ fn find_peaks(ground: Ground, survey: Survey, noise: Noise) -> List<Spot> {
 
   threshold = max(least_spike * noise.deviation, contrast * (wall_height(long, short) else 0.0))
   heights.retain(((_, height)) => height > threshold)
-  heights.sorted_by(((_, height)) => height).map(((spot, _)) => spot)
+  (heights.sorted_by(((_, height)) => height).map(((spot, _)) => spot), threshold)
 }
 
 // The height of the site's walls, from those of the readings that carry on and those that don't.

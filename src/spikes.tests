@@ -79,6 +79,13 @@ test "iron beside a short wall doesn't take the wall with it" {
   expect spikes_in(lines).filter(spike => spike.3 != 0) == [(0, 4, 3, 200)]
 }
 
+test "a wide piece of iron is tamed right through, though its middle is level" {
+  wall_only = "0 9 " + "0 ".repeat(14)
+  var lines = List.filled(20, wall_only)
+  for y in 8..12 { lines[y] = "0 9 0 0 0 0 0 0 200 200 200 200 0 0 0 0" }
+  expect spikes_in(lines).count(spike => spike.3 == 200) == 16
+}
+
 type Building = nothing | faint_room | room | short_wall
 
 fn Building.height_at(self, x: Int, y: Int) -> F64 {
