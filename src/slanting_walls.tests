@@ -141,3 +141,36 @@ test "noisy villas a few degrees off the lines keep their walls, and lose their 
   expect stripes_left.all(stripe => stripe.abs() < 3.0)
   expect lost * 50 < on_walls
 }
+
+// It crosses the middle one of three squares, each with 20 lines of 20 readings.
+data Band {
+  width: BandWidth,  // in lines
+  first_line: BandStart,
+  moves: [Move; 2],
+  runs: [BandRun; 2],  // how far it goes into the squares on either side
+  is_ditch: Bool,
+}
+
+type BandWidth = Int where 1 <= it <= 8
+type BandStart = Int where 1 <= it <= 11
+type BandRun = Int where 6 <= it <= 16
+
+fn Band.height_at(self, x: Int, y: Int) -> F64 {
+  first = @first_line + [@moves[0], 0, @moves[1]][x / 20]
+  if not (first <= y < first + @width and 20 - @runs[0] <= x < 40 + @runs[1]) { return 0.0 }
+  if @is_ditch { -20.0 } else { 20.0 }
+}
+
+test "the plan shows just the wall or the ditch that was buried, however wide it is" (
+  band: Band,
+  zeros: [Zero; 3],
+  heading_error: HeadingError,
+) {
+  buried = List.filled_by(20, y => List.filled_by(60, x => band.height_at(x, y)))
+  readings = List.filled_by(20, y => List.filled_by(60, x => {
+    buried[y][x] + F64(zeros[x / 20] + y % 2 * heading_error)
+  }))
+
+  errors = errors_after_cleaning(buried, readings, width: 20, rows: 1)
+  expect errors.all(line => line.all(error => error.abs() <= 0.2))
+}
