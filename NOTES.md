@@ -34,6 +34,8 @@
   the line's stripe. A difference that noise could explain is left in, unless the stripes vary more.
 - A wall that one line already carries on doesn't excuse a stripe on the line beside it. Nor
   does the fringe of a strong wall that stops at the square's edge.
+- Something five or more lines wide only carries on from a band of at least four lines that are all
+  high, or all low. It doesn't excuse a stripe on a single line.
 - The step between two squares is measured over a fifth of each, or five readings if that's more.
 - Squares that share no surveyed edge with the rest are matched by the level of their plain ground.
 - A spike is at least twice as strong as the site's walls, and ends within a few meters. It's

@@ -13,8 +13,8 @@ const strong_height = 5.0
 const usual_edge_error = 1.3
 const worst_edge_error = 3.0
 
-// How many lines on each side may be taking up the same walls.
-const reach = 4
+// How many lines on each side may be taking up the same walls, besides the rest of a band.
+const usual_reach = 4
 
 // Returns how much of each line's level in each square is a wall, or a ditch if it's below zero.
 pub fn find(survey: Survey, outlines: [List<Outline>], noise: Noise) -> List<List<F64>> {
@@ -92,37 +92,40 @@ fn Search.edge(self, square: Int, line: Int, side: Side) -> Edge {
   outline = @outlines[square][line]
   sign = outline.excess.sign()
   (column, row) = (@survey.squares[square].column, @survey.squares[square].row)
+  for_band = outline.is_in_band()
+  reach = usual_reach + if for_band { outline.width } else { 0 }
   first = row * @survey.shape.lines + line - reach
   var edge = Edge {
     excess: outline.excess.abs(),
-    shown: sign * outline.ends[Int(side)],
+    shown: sign * outline.end(side, for_band),
+    middle: reach,
     own: [],
     possible: [],
     beyond: [],
   }
 
   for y in first..=first + 2 * reach {
-    own = max(sign * @end(column, y, side), 0.0)
+    own = max(sign * @end(column, y, side, for_band), 0.0)
     edge.own.push(own)
-    edge.possible.push(max(sign * @unleveled_end(column, y, side), own))
-    edge.beyond.push(max(sign * @end(column + side.step, y, side.opposite()), 0.0))
+    edge.possible.push(max(sign * @unleveled_end(column, y, side, for_band), own))
+    edge.beyond.push(max(sign * @end(column + side.step, y, side.opposite(), for_band), 0.0))
   }
 
   edge
 }
 
 // The height of the wall that's known to be at a line's end.
-fn Search.end(self, column: Int, y: Int, side: Side) -> F64 {
+fn Search.end(self, column: Int, y: Int, side: Side, for_band: Bool) -> F64 {
   (square, line) = @locate(column, y) else return 0.0
   outline = @outlines[square][line]
-  outline.ends[Int(side)] + (@walls[square][line] else outline.evident)
+  outline.end(side, for_band) + (@walls[square][line] else outline.evident)
 }
 
 // The same, if all of the line's excess turned out to be a wall.
-fn Search.unleveled_end(self, column: Int, y: Int, side: Side) -> F64 {
+fn Search.unleveled_end(self, column: Int, y: Int, side: Side, for_band: Bool) -> F64 {
   (square, line) = @locate(column, y) else return 0.0
   outline = @outlines[square][line]
-  outline.ends[Int(side)] + outline.excess
+  outline.end(side, for_band) + outline.excess
 }
 
 // `y` counts lines from the top of the plan, since the line beside a square's first or last is in
@@ -137,13 +140,14 @@ fn Search.locate(self, column: Int, y: Int) -> (Int, Int)? {
 data Edge {
   excess: F64,
   shown: F64,           // how far the line's end is above its level
-  own: List<F64>,       // the heights of the walls on this side, with the line itself in the middle
+  middle: Int,          // the line's own index in these lists
+  own: List<F64>,       // the heights of the walls on this side
   possible: List<F64>,  // the most that those could turn out to be
   beyond: List<F64>,    // the heights of the walls on the other side
 }
 
 // The walls that are close enough to carry on from the line.
-fn Edge.arriving(self) -> [F64] { @beyond[reach - 1..reach + 2] }
+fn Edge.arriving(self) -> [F64] { @beyond[@middle - 1..@middle + 2] }
 
 // From 0 if a wall beyond is just what the line would be, to 1. The same line fits best.
 fn Edge.misfit(self) -> F64 {
@@ -158,7 +162,8 @@ fn Edge.matching_wall(self, least: F64) -> F64? {
 
   // The wall stays on its line, moves to one beside it, or is shared between them.
   spare = @spare()
-  ends = [@beyond[reach], min(@beyond[reach - 1], spare), min(@beyond[reach + 1], spare), spare]
+  arriving = @arriving()
+  ends = [arriving[1], min(arriving[0], spare), min(arriving[2], spare), spare]
   var heights = ends.map(end => end - @shown)
 
   // A wall that crosses the line's end raises the other lines but not this one, which seems to dip.
@@ -187,7 +192,7 @@ fn Edge.left_by(self, heights: [F64]) -> F64 {
 fn Edge.carried_over(self, heights: [F64], height: F64) -> F64 {
   var unclaimed = copy @beyond, total = 0.0
   for index, own in heights {
-    var wanted = if index == reach { height } else { own }
+    var wanted = if index == @middle { height } else { own }
     for edit available in unclaimed[max(index - 1, 0)..min(index + 2, unclaimed.size)] {
       share = min(wanted, available)
       wanted -= share

@@ -8,7 +8,8 @@ import ./stats
 const least_drop = 1.5
 const least_lone_drop = 6.0
 
-// Anything that covers more lines than this is a floor, or a wall that crosses them.
+// Anything that covers more lines than this can only carry on from a band that's about as wide. To
+// any other line it's a floor, or a wall that crosses them.
 const thickest_wall = 4
 
 pub table Side | step: Int {
@@ -25,27 +26,52 @@ pub data Outline {
   spread: F64,     // how much their stripes vary
   ends: [F64; 2],  // on each side, how far a wall along the line's end is above its level
   evident: F64,    // how much of the excess looks like a wall, because the line drops at an end
+
+  width: Int,           // how many lines side by side share the excess
+  band_ends: [F64; 2],  // like `ends`, but with walls of any width
+}
+
+pub fn Outline.is_in_band(self) -> Bool { @width >= thickest_wall }
+
+pub fn Outline.end(self, side: Side, for_band: Bool) -> F64 {
+  if for_band { @band_ends[Int(side)] } else { @ends[Int(side)] }
 }
 
 pub fn measure(lines: [List<F64?>], levels: [F64?], noise: Noise) -> List<Outline> {
   left = Ends(lines, levels, :left)
   right = Ends(lines, levels, :right)
-  List.filled_by(lines.size, index => {
-    alike = alike_levels(levels, index)
-    excess = if (levels[index], stats.median(alike)) is (some(own), some(usual)) {
-      own - usual
-    } else {
-      0.0
-    }
+  excesses = List.filled_by(lines.size, index => {
+    (some(own), some(usual)) =
+      (levels[index], stats.median(alike_levels(levels, index))) else return 0.0
+    own - usual
+  })
 
+  List.filled_by(lines.size, index => {
+    excess = excesses[index]
     drop = max(left.drop(index, excess, noise), right.drop(index, excess, noise))
     Outline {
       excess,
-      spread: stats.spread(alike) else 0.0,
+      spread: stats.spread(alike_levels(levels, index)) else 0.0,
       ends: [left.wall(index, noise), right.wall(index, noise)],
       evident: excess.clamp(-drop, drop),
+      width: band_width(excesses, index),
+      band_ends: [left.band(index, noise), right.band(index, noise)],
     }
   })
+}
+
+// How many lines side by side, with this one among them, have over half of its excess.
+fn band_width(excesses: [F64], index: Int) -> Int {
+  var width = 1
+  for step in [-1, 1] {
+    var other = index + step
+    while excesses.get(other) is some(excess) and excess / excesses[index] > 0.5 {
+      width += 1
+      other += step
+    }
+  }
+
+  width
 }
 
 // The levels of the other lines that were walked the same way as this one.
@@ -87,6 +113,12 @@ fn Ends.wall(self, index: Int, noise: Noise) -> F64 {
   height = median_of(@heights[index].first_items(@length)) else return 0.0
   is_distinct = height.abs() > 2.0 * noise.deviation
   if is_distinct and @is_crossing(index, height) { 0.0 } else { height }
+}
+
+// The same, but it may cover any number of lines if it goes on past their ends.
+fn Ends.band(self, index: Int, noise: Noise) -> F64 {
+  height = median_of(@heights[index].first_items(@length)) else return 0.0
+  if @covered(index, height) > @length { height } else { @wall(index, noise) }
 }
 
 // A wall along the lines is much longer on one or two of them than on the rest, or else it goes on
