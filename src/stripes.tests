@@ -245,3 +245,9 @@ test "a high line is a stripe if what's beyond it is many lines wide" {
 
   expect stripes_of(survey) == [(1, line + 1, 20)]
 }
+
+test "a wall that carries on is kept on the only return line that was surveyed" {
+  blank = ". ".repeat(10)
+  strip = List.filled_by(5, index => (index + 4, blank))
+  expect stripes_of(row_of([strip + [(2, whole_wall)], strip + [(2, wall_ending)]])) == []
+}
