@@ -174,3 +174,24 @@ test "the plan shows just the wall or the ditch that was buried, however wide it
   errors = errors_after_cleaning(buried, readings, width: 20, rows: 1)
   expect errors.all(line => line.all(error => error.abs() <= 0.2))
 }
+
+type StripWidth = Int where 2 <= it <= 8
+
+test "the plan shows just the wall that was buried, however few lines there are" (
+  lines: StripWidth,
+  is_ditch: Bool,
+  zeros: [Zero; 3],
+  heading_error: HeadingError,
+) {
+  wall_line = each(0..lines)
+  buried = List.filled_by(lines, y => List.filled_by(30, x => {
+    if y != wall_line or not (4 <= x < 26) { 0.0 } else if is_ditch { -20.0 } else { 20.0 }
+  }))
+
+  readings = List.filled_by(lines, y => List.filled_by(30, x => {
+    buried[y][x] + F64(zeros[x / 10] + y % 2 * heading_error)
+  }))
+
+  errors = errors_after_cleaning(buried, readings, width: 10, rows: 1)
+  expect errors.all(line => line.all(error => error.abs() <= 0.2))
+}
