@@ -28,6 +28,7 @@
   least half of the step that most readings change by: 1, 0.5, 0.1, 0.05 and so on.
 - Leveling brings all of a square's lines to one level, so it removes a slope across the lines along
   with the instrument's drift. A slope along the lines is kept.
+- A line is compared with the others that were walked its way, or with the rest if there are none.
 - The line beside a square's first or last is in the next row of squares, so a wall can carry on
   across a corner.
 - A wall along a whole line is kept at the height that it has where it carries on, and the rest is

@@ -77,6 +77,7 @@ fn Search.wall(self, square: Int, line: Int) -> F64? {
   taper = try edges.map(edge => edge.shown.abs()).max()
   has_own_stripe = (height - excess).abs() > worst_edge_error * @noise.deviation + taper
     or outline.spread > usual_edge_error * @noise.deviation
+    or outline.is_alone
   if has_own_stripe { outline.excess.sign() * height } else { outline.excess }
 }
 

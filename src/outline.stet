@@ -24,6 +24,7 @@ pub fn Side.opposite(self) -> Side {
 pub data Outline {
   excess: F64,     // how far the line's level is above the others that go its way
   spread: F64,     // how much their stripes vary
+  is_alone: Bool,  // no others go its way, so its excess over the rest includes a stripe
   ends: [F64; 2],  // on each side, how far a wall along the line's end is above its level
   evident: F64,    // how much of the excess looks like a wall, because the line drops at an end
 
@@ -52,6 +53,7 @@ pub fn measure(lines: [List<F64?>], levels: [F64?], noise: Noise) -> List<Outlin
     Outline {
       excess,
       spread: stats.spread(alike_levels(levels, index)) else 0.0,
+      is_alone: first_alike(levels, index) != index % 2,
       ends: [left.wall(index, noise), right.wall(index, noise)],
       evident: excess.clamp(-drop, drop),
       width: band_width(excesses, index),
@@ -74,10 +76,20 @@ fn band_width(excesses: [F64], index: Int) -> Int {
   width
 }
 
-// The levels of the other lines that were walked the same way as this one.
+// An instrument reads differently each way, so a line is compared with the others that go its way.
+// In a narrow strip there may be none, and then the rest have to do. Returns where they start.
+pub fn first_alike(levels: [F64?], index: Int) -> Int {
+  for other in index % 2..levels.size by 2 {
+    if other != index and levels[other] is not none { return index % 2 }
+  }
+
+  1 - index % 2
+}
+
+// The levels of the lines that this one is compared with.
 pub fn alike_levels(levels: [F64?], index: Int) -> List<F64> {
   var alike = List<F64>()
-  for other in index % 2..levels.size by 2 {
+  for other in first_alike(levels, index)..levels.size by 2 {
     if other != index and levels[other] is some(level) { alike.push(level) }
   }
 
@@ -98,7 +110,7 @@ fn Ends.new(lines: [List<F64?>], levels: [F64?], side: Side) -> Ends {
   })
 
   // A slope raises every line's end, so it doesn't count.
-  shared = stats.median(heights.filter_map(line => median_of(line.first_items(length)))) else 0.0
+  shared = stats.in_common(heights.filter_map(line => median_of(line.first_items(length)))) else 0.0
   Ends { heights: heights.map(line => lowered(line, shared)), length }
 }
 

@@ -8,6 +8,12 @@ pub fn quantile(values: [F64], fraction: F64) -> F64? {
 
 pub fn median(values: [F64]) -> F64? { quantile(values, 0.5) }
 
+// How much height most of these have in common. That's their median, except that the median of two
+// would give half of one's height to the other.
+pub fn in_common(heights: [F64]) -> F64? {
+  if heights is [first, second] { median([first, second, 0.0]) } else { median(heights) }
+}
+
 // Estimates the standard deviation, from the median distance to the median.
 pub fn spread(values: [F64]) -> F64? {
   middle = try median(values)
@@ -67,6 +73,7 @@ pub fn differences(first: [F64?], second: [F64?]) -> List<F64> {
 
 expect median([9.0, -500.0, 2.0]) == 2.0
 expect median([]) is none
+expect in_common([0.0, 20.0]) == 0.0 and in_common([-3.0, -20.0]) == -3.0
 expect spread([1.0, 2.0, 3.0, 900.0, -900.0]) == 1.4826
 expect typical([-1.0, 0.0, 1.0, 9.0, 9.0], 1.0) == 0.0
 expect typical([3.0, 3.0, 3.0, 4.0], 1.0) == 3.25

@@ -71,16 +71,14 @@ fn shared_profile(lines: [List<F64?>], levels: [F64?], index: Int) -> List<F64?>
       }
     }
 
-    stats.median(heights)
+    stats.in_common(heights)
   })
 }
 
 // The level of the plain ground in each line, or none for a line that's blank.
 fn ground_levels(lines: [List<F64>], noise: Noise) -> List<F64?> {
-  var levels = lines.map(values => stats.typical(values, noise.deviation))
-
-  // An instrument reads differently each way, so a line is compared with those that go its way.
-  for first in 0..2 {
+  levels = lines.map(values => stats.typical(values, noise.deviation))
+  norms = [0, 1].map(first => {
     var all_levels = List<F64>(), plain_levels = List<F64>()
     for index in first..lines.size by 2 {
       level = levels[index] else continue
@@ -90,14 +88,14 @@ fn ground_levels(lines: [List<F64>], noise: Noise) -> List<F64?> {
       }
     }
 
-    norm = Norm.of(if plain_levels.size >= 2 { plain_levels } else { all_levels }) else continue
-    for index in first..lines.size by 2 {
-      level = levels[index] else continue
-      levels[index] = ground_beside_wall(lines[index], level, norm, noise) else level
-    }
-  }
+    Norm.of(if plain_levels.size >= 2 { plain_levels } else { all_levels })
+  })
 
-  levels
+  List.filled_by(lines.size, index => {
+    level = try levels[index]
+    norm = norms[outline.first_alike(levels, index)] else return level
+    ground_beside_wall(lines[index], level, norm, noise) else level
+  })
 }
 
 // The usual level of some lines, and how much their stripes vary.
