@@ -251,3 +251,8 @@ test "a wall that carries on is kept on the only return line that was surveyed" 
   strip = List.filled_by(5, index => (index + 4, blank))
   expect stripes_of(row_of([strip + [(2, whole_wall)], strip + [(2, wall_ending)]])) == []
 }
+
+test "a wall is kept though the line that carries it on has a low stripe" {
+  survey = row_of([[(4, whole_wall)], [(4, "60 60 60 60 40 40 40 40 40 40")]])
+  expect stripes_of(survey) == [(2, 4, -10)]
+}
