@@ -195,3 +195,33 @@ test "the plan shows just the wall that was buried, however few lines there are"
   errors = errors_after_cleaning(buried, readings, width: 10, rows: 1)
   expect errors.all(line => line.all(error => error.abs() <= 0.2))
 }
+
+// The wall is 20 high. Under a stripe of half that, its top would be as near to the other lines'
+// level as its ground is. Noise could explain a stripe of 1, so that may be left in.
+type LesserStripe = Int where -9 <= it <= 9 and it != -1 and it != 1
+
+test "the plan shows just the wall that was buried, whatever the stripe on the line where it ends" (
+  run: Run,
+  move: Move,
+  stripe: LesserStripe,
+  is_ditch: Bool,
+  is_mirrored: Bool,
+  heading_error: HeadingError,
+) {
+  var buried = List.filled_by(8, y => List.filled_by(20, x => {
+    is_on_wall = if x < 10 { y == 3 } else { y == 3 + move and x < 10 + run }
+    if not is_on_wall { 0.0 } else if is_ditch { -20.0 } else { 20.0 }
+  }))
+
+  var readings = List.filled_by(8, y => List.filled_by(20, x => {
+    buried[y][x] + F64(y % 2 * heading_error + if x >= 10 and y == 3 + move { stripe } else { 0 })
+  }))
+
+  if is_mirrored {
+    buried = buried.map(line => line.reversed())
+    readings = readings.map(line => line.reversed())
+  }
+
+  errors = errors_after_cleaning(buried, readings, width: 10, rows: 1)
+  expect errors.all(line => line.all(error => error.abs() <= 0.2))
+}
