@@ -1,7 +1,7 @@
 // Finds the walls that hide in a line's level. A wall along a whole line looks just like a stripe,
 // until it's seen to carry on into the next square, on the same line or on one beside it.
 import ./noise { Noise }
-import ./outline { Outline, Side, is_about }
+import ./outline { Outline, Side }
 import ./survey { Survey }
 
 // In standard deviations: the faintest wall that's looked for, and one that's looked for however
@@ -75,9 +75,11 @@ fn Search.wall(self, square: Int, line: Int) -> F64? {
   // The rest of the excess is the line's own stripe. But the edges only give a rough height, more
   // so if the wall tapers, and where the stripes are steady a small difference is put down to that.
   taper = try edges.map(edge => edge.shown.abs()).max()
+  by_both_ends = min(height, outline.evident.abs())
   has_own_stripe = (height - excess).abs() > worst_edge_error * @noise.deviation + taper
     or outline.spread > usual_edge_error * @noise.deviation
     or outline.is_alone
+    or by_both_ends - excess > worst_edge_error * @noise.deviation
   if has_own_stripe { outline.excess.sign() * height } else { outline.excess }
 }
 
@@ -89,6 +91,8 @@ fn through_wall(edges: [Edge], least: F64) -> List<F64>? {
   if is_clear and is_about(heights[0], heights[1]) { heights } else { none }
 }
 
+fn is_about(height: F64, expected: F64) -> Bool { 0.5 < height / expected <= 1.5 }
+
 fn Search.edge(self, square: Int, line: Int, side: Side) -> Edge {
   outline = @outlines[square][line]
   sign = outline.excess.sign()
@@ -97,7 +101,7 @@ fn Search.edge(self, square: Int, line: Int, side: Side) -> Edge {
   reach = usual_reach + if for_band { outline.width } else { 0 }
   first = row * @survey.shape.lines + line - reach
   var edge = Edge {
-    excess: outline.excess.abs(),
+    excess: max(outline.excess.abs(), outline.evident.abs()),
     shown: sign * outline.end(side, for_band),
     middle: reach,
     own: [],
@@ -139,12 +143,12 @@ fn Search.locate(self, column: Int, y: Int) -> (Int, Int)? {
 // Where one end of a line meets the next square. If the line is low, everything is turned over, so
 // that ditches stand up and walls are left out.
 data Edge {
-  excess: F64,
-  shown: F64,           // how far the line's end is above its level
-  middle: Int,          // the line's own index in these lists
-  own: List<F64>,       // the heights of the walls on this side
+  excess: F64,  // how far the line is above the others, or above its own ground if that's lower
+  shown: F64,  // how far the line's end is above its level
+  middle: Int,  // the line's own index in these lists
+  own: List<F64>,  // the heights of the walls on this side
   possible: List<F64>,  // the most that those could turn out to be
-  beyond: List<F64>,    // the heights of the walls on the other side
+  beyond: List<F64>,  // the heights of the walls on the other side
 }
 
 // The walls that are close enough to carry on from the line.

@@ -26,7 +26,7 @@ pub data Outline {
   spread: F64,     // how much their stripes vary
   is_alone: Bool,  // no others go its way, so its excess over the rest includes a stripe
   ends: [F64; 2],  // on each side, how far a wall along the line's end is above its level
-  evident: F64,    // how much of the excess looks like a wall, because the line drops at an end
+  evident: F64,    // the height of the wall that the line seems to be, by its drop at an end
 
   width: Int,           // how many lines side by side share the excess
   band_ends: [F64; 2],  // like `ends`, but with walls of any width
@@ -55,7 +55,7 @@ pub fn measure(lines: [List<F64?>], levels: [F64?], noise: Noise) -> List<Outlin
       spread: stats.spread(alike_levels(levels, index)) else 0.0,
       is_alone: first_alike(levels, index) != index % 2,
       ends: [left.wall(index, noise), right.wall(index, noise)],
-      evident: excess.clamp(-drop, drop),
+      evident: excess.sign() * drop,
       width: band_width(excesses, index),
       band_ends: [left.band(index, noise), right.band(index, noise)],
     }
@@ -159,13 +159,15 @@ fn Ends.covered(self, index: Int, height: F64) -> Int {
 fn Ends.drop(self, index: Int, excess: F64, noise: Noise) -> F64 {
   sign = excess.sign()
 
-  // A wall may stop just short of the edge. Iron would take the last reading much further.
+  // An end that overshoots, and comes no nearer to the other lines, isn't ground. It's iron, or a
+  // wall on a striped line.
+  most = 2.0 * excess.abs()
+
+  // A wall may stop just short of the edge.
   last = -sign * (@heights[index][0] else 0.0)
-  is_clear = last >= least_lone_drop * noise.deviation and is_about(last, excess.abs())
+  is_clear = last >= least_lone_drop * noise.deviation and excess.abs() / 2.0 < last < most
   if is_clear and not @is_crossing(index, -sign * last) { return last }
 
   drop = -sign * @wall(index, noise)
-  if drop >= least_drop * noise.deviation { drop } else { 0.0 }
+  if least_drop * noise.deviation <= drop < most { drop } else { 0.0 }
 }
-
-pub fn is_about(height: F64, expected: F64) -> Bool { 0.5 < height / expected <= 1.5 }
