@@ -29,6 +29,10 @@ test "nor is a wall a meter and a half wide, however close the readings are" {
   expect offsets_in(["{ground}{"9 ".repeat(width)}| {"0 ".repeat(readings)}"]) == [0, 0]
 }
 
+test "nor is a ditch three meters wide, a meter from the edge" {
+  expect offsets_in(["{"0 ".repeat(16)}-9 -9 -9 0 | {"0 ".repeat(20)}"]) == [0, 0]
+}
+
 test "squares that don't touch are matched by their levels" {
   expect offsets_in(["5 5 | . . | 9 9"]) == [-2, 0, 2]
 }
