@@ -49,3 +49,43 @@ test "steps that don't add up are shared out evenly" {
   expect offsets.map(offset => (offset - offsets[0]).to_fixed(3))
     == ["0.000", "3.000", "2.000", "1.000"]
 }
+
+type Mismatch = Int where -30 <= it <= 30
+type RoadWidth = Int where 1 <= it <= 6
+type RoadStart = Int where 10 <= it <= 26
+
+// Two squares of 20 by 20 readings. `height` is given the distance across both, so they meet at 20.
+fn step_between(is_downward: Bool, mismatch: Int, height: fn(Int) -> Int) -> Value {
+  profile = List.filled_by(40, at => "{height(at) + at / 20 * mismatch} ")
+  offsets = if is_downward {
+    offsets_in(profile.map(value => value.repeat(20)), rows: 2)
+  } else {
+    offsets_in(List.filled(20, "{profile[..20].join("")}| {profile[20..].join("")}"))
+  }
+
+  offsets[1] - offsets[0]
+}
+
+test "just the mismatch is removed, wherever a road or a ditch runs beside the edge" (
+  start: RoadStart,
+  width: RoadWidth,
+  mismatch: Mismatch,
+  is_downward: Bool,
+) {
+  // A wide one that stops right at the edge gives the very readings of the next test's terrace.
+  if width > 2 and (start == 20 or start + width == 20) { return }
+
+  height = each(-15, 15)
+  step =
+    step_between(is_downward, mismatch, at => if start <= at < start + width { height } else { 0 })
+  expect step == Value(mismatch)
+}
+
+test "a terrace that starts in one square and covers the next isn't a mismatch" (
+  mismatch: Mismatch,
+  is_downward: Bool,
+) {
+  start = each(16, 17)
+  expect step_between(is_downward, mismatch, at => if at >= start { 15 } else { 0 })
+    == Value(mismatch)
+}
