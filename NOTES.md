@@ -5,6 +5,10 @@
   wall? Rule 8 says yes, so today a line that reads 52, on ground of 50 and between walls of 70, is
   raised to 70. That's right if its stripe is -18, and makes up a wall if its stripe is 2. Refusing
   lines that stand out by under a quarter of the wall would be safer, but would narrow rule 8.
+- When a road, a ditch or a floor that's over two meters wide stops right at a square's edge, along
+  most of it, which side is the ground? Today the readings that touch are made to match, so the
+  squares beyond are raised or lowered by its height. That's right for a terrace that covers them.
+  Matching the plain ground instead would suit the road, and would flatten the terrace.
 - Should an empty cell between commas be a mistake? Today several separators in a row count as one,
   so `7,,8,9` is read as three readings, and accepted if a line has three. An empty cell is never
   taken for a blank, so a line that it leaves short is refused.
@@ -38,6 +42,8 @@
 - Something five or more lines wide only carries on from a band of at least four lines that are all
   high, or all low. It doesn't excuse a stripe on a single line.
 - The step between two squares is measured over a fifth of each, or five readings if that's more.
+  If both are mostly plain ground, and that shows a clearly different step along over a quarter of
+  their edge, that step counts instead.
 - Squares that share no surveyed edge with the rest are matched by the level of their plain ground.
 - A spike is at least twice as strong as the site's walls, and ends within a few meters. It's
   replaced by the ground around it, or by the wall that runs through it. Its fringe goes with it,

@@ -8,6 +8,9 @@ import ./survey { Square, Survey }
 // Squares start close to their answer, so even a long strip of them settles well within this.
 const max_sweeps = 10_000
 
+// A square is plain if this much of it is at one level.
+const plain_share = 0.65
+
 // Where two squares meet. `step` is how much higher the neighbor reads there.
 data Seam { neighbor: Int, step: F64, weight: F64 }
 
@@ -71,10 +74,9 @@ fn find_seams(survey: Survey, noise: Noise) -> List<List<Seam>> {
       neighbor = places.get((square.column + right, square.row + down)) else continue
       before = transects(square, is_downward: down == 1)
       after = transects(survey.squares[neighbor], is_downward: down == 1)
-      steps = edge_steps(before, after, noise)
-      step = stats.typical(steps, noise.deviation) else continue
-      seams[index].push(Seam { neighbor, step, weight: F64(steps.size) })
-      seams[neighbor].push(Seam { neighbor: index, step: -step, weight: F64(steps.size) })
+      seam = measure_seam(neighbor, before, after, noise) else continue
+      seams[index].push(seam)
+      seams[neighbor].push(Seam { ..seam, neighbor: index, step: -seam.step })
     }
   }
 
@@ -88,28 +90,59 @@ fn transects(square: Square, is_downward: Bool) -> List<List<F64?>> {
   List.filled_by(lines[0].size, position => lines.map(values => values[position]))
 }
 
-// The step across the seam in each transect that has readings on both sides. It looks a fifth of a
-// square deep, so that a wall along the edge isn't taken for a step however many readings it
-// covers, and allows for the ground's own slope.
-fn edge_steps(before: [List<F64?>], after: [List<F64?>], noise: Noise) -> List<F64> {
+// Looks a fifth of a square deep, so that a wall along the edge isn't taken for a step however many
+// readings it covers, and allows for the ground's own slope.
+fn measure_seam(neighbor: Int, before: [List<F64?>], after: [List<F64?>], noise: Noise) -> Seam? {
   length = before[0].size
-  depth = min(max(5, length / 5), length)
   slope = shared_slope(before, after)
-  stats.differences(
-    after.map(values => level_at_seam(values[..depth], 0, slope, noise)),
-    before.map(values => level_at_seam(values[length - depth..], -depth, slope, noise)),
-  )
+  sides = Sides {
+    before: before.map(values => without_slope(values, -length, slope).reversed()),
+    after: after.map(values => without_slope(values, 0, slope)),
+  }
+
+  steps = sides.steps(max(5, length / 5), noise)
+  var step = try stats.typical(steps, noise.deviation)
+
+  // A wide ditch or a floor beside the edge can fill that depth, and pass for the ground.
+  if sides.ground_step(noise) is some(truer) and (truer - step).abs() > 2.0 * noise.deviation {
+    step = truer
+  }
+
+  Seam { neighbor, step, weight: F64(steps.size) }
 }
 
 // `first` is the position of the first value, counting from the seam.
-fn level_at_seam(values: [F64?], first: Int, slope: F64, noise: Noise) -> F64? {
-  var levels = List<F64>()
-  for index, slot in values {
-    if slot is some(value) { levels.push(value - slope * F64(first + index)) }
-  }
-
-  stats.typical(levels, noise.deviation)
+fn without_slope(values: [F64?], first: Int, slope: F64) -> List<F64?> {
+  List.filled_by(values.size, at => values[at].map(value => value - slope * F64(first + at)))
 }
+
+// The transects on each side of a seam. They all start at the seam.
+data Sides { before: List<List<F64?>>, after: List<List<F64?>> }
+
+// The step in each transect that has readings on both sides within this depth.
+fn Sides.steps(self, depth: Size, noise: Noise) -> List<F64> {
+  stats.differences(
+    @after.map(values => stats.typical(surveyed(values.first_items(depth)), noise.deviation)),
+    @before.map(values => stats.typical(surveyed(values.first_items(depth)), noise.deviation)),
+  )
+}
+
+// The step between the squares' plain ground. The ground may really be higher in one of them, so
+// over a quarter of the readings that touch have to show that step too.
+fn Sides.ground_step(self, noise: Noise) -> F64? {
+  step = (try plain_level(@after, noise)) - (try plain_level(@before, noise))
+  touching = @steps(1, noise)
+  is_seen = not touching.is_empty() and stats.share_near(touching, step, noise.deviation) > 0.25
+  if is_seen { step } else { none }
+}
+
+fn plain_level(square: [List<F64?>], noise: Noise) -> F64? {
+  values = square.flat_map(transect => surveyed(transect))
+  level = try stats.typical(values, noise.deviation)
+  if stats.share_near(values, level, noise.deviation) >= plain_share { level } else { none }
+}
+
+fn surveyed(values: [F64?]) -> List<F64> { values.filter_map(value => value) }
 
 // How much the ground rises with each cell, measured over half a square.
 fn shared_slope(before: [List<F64?>], after: [List<F64?>]) -> F64 {
