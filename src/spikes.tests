@@ -86,6 +86,11 @@ test "a wide piece of iron is tamed right through, though its middle is level" {
   expect spikes_in(lines).count(spike => spike.3 == 200) == 16
 }
 
+test "iron is tamed where only every second line was walked" {
+  blank = ". ".repeat(8)
+  expect spikes_in([plain, blank, "0 0 0 200 0 0 0 0", blank, plain]) == [(0, 2, 3, 200)]
+}
+
 type Building = nothing | faint_room | room | short_wall
 
 fn Building.height_at(self, x: Int, y: Int) -> F64 {
