@@ -158,3 +158,23 @@ test "iron never changes a wall that's more than a reading away from it" (
     expect amount == 0 or ((x - iron_x).abs() <= 1 and (y - iron_y).abs() <= 1)
   }
 }
+
+type Stride = Int where 1 <= it <= 4
+type Slant = Int where -1 <= it <= 1
+
+test "just the iron is tamed, whichever lines around it were left out" (
+  is_walked: [Bool; 17],
+  stride: Stride,
+  slant: Slant,
+) {
+  lines = List.filled_by(17, y => {
+    if not is_walked[y] and (y - 8) % stride != 0 { return ". ".repeat(40) }
+    values = List.filled_by(40, x => {
+      if (x, y) == (32, 8) { "200" } else if x == 10 + slant * (y - 8) { "9" } else { "0" }
+    })
+
+    values.join(" ")
+  })
+
+  expect spikes_in(lines) == [(0, 8, 32, 200)]
+}
