@@ -156,7 +156,7 @@ fn Ground.bump(self, spot: Spot, least_height: F64) -> Bump? {
   if height.abs() < least_height { return none }
 
   for ring in 1..=@cluster_rings() {
-    values = @ring_values(spot, ring) else break
+    values = @ring_values(spot, ring) else continue
     if values.all(other => (other - background) / height < 1.0 / contrast) {
       return Bump { height, reach: ring - 1 }
     }
@@ -165,8 +165,8 @@ fn Ground.bump(self, spot: Spot, least_height: F64) -> Bump? {
   Bump { height, reach: @cluster_rings() }
 }
 
-// Returns none if nothing was surveyed along the ring's top or bottom. A wall could cross the whole
-// of such a narrow strip without meeting the ring.
+// Returns none if nothing was surveyed along the ring's top or bottom. A wall could cross the lines
+// without meeting such a ring.
 fn Ground.ring_values(self, spot: Spot, ring: Int) -> List<F64>? {
   reach = ring * @ring_width
   var values = List<F64>()
