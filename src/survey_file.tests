@@ -90,6 +90,13 @@ test "reports a mistake in a square" {
     == "12: this line has 2 readings, but should have 3 (write . for a blank)"
 }
 
+test "reports a first heading with no space at its own line, though it would fit the layout" {
+  expect parse("side 1\nlines 1\nreadings 2\nlayout\nA1\nsquareA1\n7 8") fails Mistake {
+    line_number: 6,
+    ..,
+  }
+}
+
 test "a reading is never rounded or guessed at" {
   word = each("8o", "0.0000001", "1000000.1", "-1e7", "-", "nan")
   expect mistake("8", word)
