@@ -103,11 +103,12 @@ fn spoiled(line: Typed) -> List<Text> {
   text = line.text
   end = text.find_in(ascii_set(" \t,")) else text.size
   (first, rest) = (text[..end], text[end..])
+  joined = first + rest.trim_start()
   match line.kind {
-    :setting if first is "title" | "unit" => ["x{text}", Text(first)]
-    :setting => ["x{text}", Text(first), "{text}x", "{text} 1", "{first} -1"]
+    :setting if first is "title" | "unit" => ["x{text}", Text(first), joined]
+    :setting => ["x{text}", Text(first), "{text}x", "{text} 1", "{first} -1", joined]
     :names => ["A!{rest}", "-{text}"]
-    :heading => ["{text}x", "{text} 9", Text(first)]
+    :heading => ["{text}x", "{text} 9", Text(first), joined]
     :readings => {
       words: List<Text> = [
         "4o", "..", "1.2.3", "5-", "1000001", "-1000000.000001", "0.1234567", "inf",
