@@ -63,5 +63,6 @@
   the sum of `stripe`, `mismatch` and `spike`. A blank has no row.
 - Each picture has its own scale, and the most extreme readings share its end shades.
 - A square's name is made of ASCII letters, digits, `-` and `_`, and doesn't start with `-`.
+  Below a layout that has `A1`, the line `squareA1` is a mistyped heading, and not another name.
 - A run replaces the files of the same names in its folder, including practice.txt, and leaves the
   rest. Each file is saved whole, but a run that's cut off can leave some old and some new.

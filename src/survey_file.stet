@@ -176,6 +176,10 @@ fn parse_layout(rows: [Row]) -> Map<Text, Place> {
   var places = Map<Text, Place>()
   width = rows.first()?.words().size else 0
   for index, row in rows {
+    if row.text.strip_prefix("square") is some(rest) and places.has(rest) {
+      fail row.mistake("expected a space after \"square\"")
+    }
+
     names = row.words()
     if names.size != width {
       fail row.mistake("this row of the layout isn't as long as the first (write . for no square)")
