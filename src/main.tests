@@ -37,6 +37,24 @@ test "saves the pictures and a table of the readings" with scenarios {
   })
 }
 
+// The patches of one color that a saved picture paints, as SVG outlines.
+fn patches_in(name: Str) -> List<Text> {
+  svg = read_file("results/{name}.svg") else panic("the picture was saved")
+  paths = svg.lines().filter(line => line.starts_with("<path fill="))
+  paths.map(path => Text(path.split('"').list()[3]))
+}
+
+test "the plan has the wall, what was removed has the stripe, and the raw picture has both"
+    with scenarios {
+  with_tool(() => {
+    write_file("wall.txt", "side 2\nlines 2\nreadings 3\nlayout\nA\nsquare A\n0 0 9\n11 2 2")
+    expect run_command("clean wall.txt --out results").exit_code == 0
+    expect patches_in("plan") == ["M0 0h2v1H0zM0 1h2v1H0z", "M2 0h1v1H2zM2 1h1v1H2z"]
+    expect patches_in("removed") == ["M0 0h3v1H0z", "M0 1h3v1H0z"]
+    expect patches_in("raw") == ["M0 0h2v1H0z", "M2 0h1v1H2z", "M0 1h2v1H0z", "M2 1h1v1H2z"]
+  })
+}
+
 test "leaves out the steps that it's told to" with scenarios {
   with_tool(() => {
     expect run_command("clean field.txt -o results --skip stripes --skip spikes").exit_code == 0
