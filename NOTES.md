@@ -11,7 +11,11 @@
   Matching the plain ground instead would suit the road, and would flatten the terrace.
 - Should an empty cell between commas be a mistake? Today several separators in a row count as one,
   so `7,,8,9` is read as three readings, and accepted if a line has three. An empty cell is never
-  taken for a blank, so a line that it leaves short is refused.
+  taken for a blank, so a line that it leaves short is refused. A decimal comma is a separator too,
+  so `7,5 8` is three readings.
+- Is a small building iron, if it's over twice as strong as all of the site's long features? Today
+  it is: with readings a meter apart, a room of 4 meters and height 15, among ditches of -5.5, is
+  removed. Keeping it would also keep a heap of scrap of that size.
 
 ## Rules that must always hold
 1. A reading's cleaned value plus its removed value is exactly the number that we entered, wherever
@@ -48,7 +52,7 @@
 - A spike is at least twice as strong as the site's walls, and ends within a few meters. It's
   replaced by the ground around it, or by the wall that runs through it. Its fringe goes with it,
   as far as that fades. A few pieces of iron that line up by chance, among more that don't, aren't
-  counted as the site's walls.
+  counted as the site's walls. Nothing is tamed on a line with no other for several meters.
 - A line moves by a whole number of readings, and by no more than a third of its length. One that
   crosses nothing gives no sign of being out of step, so it usually stays where it was entered.
 - A reading that a shift carries past its square's edge, or onto unsurveyed ground, stays in the
