@@ -31,3 +31,43 @@ test "a line that's a little low between two ditches is leveled" {
 test "a line that stands out by exactly a quarter is raised to the walls' height" {
   expect plan_of(clean(between_walls([20, 5, 20]))) == plan_of(between_walls([20, 20, 20]))
 }
+
+// The heights have decimals, since floats can't hold those exactly.
+data Gap {
+  fainter_tenths: Tenths,
+  other_percent: OtherPercent,  // the other wall's height, as a share of the fainter one's
+  is_mirrored: Bool,
+  is_ditch: Bool,
+  thickness: Thickness,
+  extra_lines: ExtraLines,
+}
+
+type Tenths = Int where 80 <= it <= 900
+type OtherPercent = Int where 100 <= it <= 145
+type Thickness = Int where 1 <= it <= 3
+type ExtraLines = Int where 0 <= it <= 5
+
+// The middle lines stand out by this share of the fainter wall.
+fn Gap.survey(self, percent: Int) -> Survey {
+  hundredth = Value.units(1000 * @fainter_tenths * if @is_ditch { -1 } else { 1 })
+  (left, right) = if @is_mirrored { (@other_percent, 100) } else { (100, @other_percent) }
+  lines = 4 * @thickness + 1 + @extra_lines
+  between_walls([hundredth * left, hundredth * percent, hundredth * right], lines, @thickness)
+}
+
+type UnderQuarter = Int where -24 <= it <= 24
+type QuarterToHalf = Int where 25 <= it <= 50
+
+test "a line that stands out by under a quarter of the fainter wall ends up as ground" (
+  gap: Gap,
+  percent: UnderQuarter,
+) {
+  expect plan_of(clean(gap.survey(percent))) == plan_of(gap.survey(0))
+}
+
+test "a line that stands out by a quarter or more ends up as high as the fainter wall" (
+  gap: Gap,
+  percent: QuarterToHalf,
+) {
+  expect plan_of(clean(gap.survey(each(25, percent)))) == plan_of(gap.survey(100))
+}
