@@ -1,10 +1,6 @@
 # Notes
 
 ## Open questions
-- When walls of one height stop at both ends of a line that's only a little high, is that line a
-  wall? Rule 8 says yes, so today a line that reads 52, on ground of 50 and between walls of 70, is
-  raised to 70. That's right if its stripe is -18, and makes up a wall if its stripe is 2. Refusing
-  lines that stand out by under a quarter of the wall would be safer, but would narrow rule 8.
 - When a road, a ditch or a floor that's over two meters wide stops right at a square's edge, along
   most of it, which side is the ground? Today the readings that touch are made to match, so the
   squares beyond are raised or lowered by its height. That's right for a terrace that covers them.
@@ -27,7 +23,10 @@
 6. A mistake in the survey file is reported with its line number, and never guessed at.
 7. Our survey file is never overwritten.
 8. A wall or a ditch that's seen to carry on into the next square, on the same line or on the one
-   either side of it, isn't removed as a stripe. Its line's real stripe is still leveled.
+   either side of it, isn't removed as a stripe. Its line's real stripe is still leveled. But a
+   line is only taken for one that runs right through it if it already stands out by a quarter of
+   its height or more, going by the fainter end. A line that stands out by less is a stripe, and is
+   never turned into the wall or the ditch.
 
 ## Other rules
 - The cleaned plan keeps the site's usual level, and isn't moved to zero.
@@ -41,6 +40,8 @@
   across a corner.
 - A wall along a whole line is kept at the height that it has where it carries on, and the rest is
   the line's stripe. A difference that noise could explain is left in, unless the stripes vary more.
+- A wall that covers several lines where it meets a line's end is as high as the highest of them
+  there, for rule 8's quarter and for how far the line is raised by it.
 - A wall that one line already carries on doesn't excuse a stripe on the line beside it. Nor
   does the fringe of a strong wall that stops at the square's edge.
 - Something five or more lines wide only carries on from a band of at least four lines that are all

@@ -13,6 +13,9 @@ const strong_height = 5.0
 const usual_edge_error = 1.3
 const worst_edge_error = 3.0
 
+// A line has to stand out by this much of a wall's height, for the wall to run right through it.
+const least_share_shown = 0.25
+
 // How many lines on each side may be taking up the same walls, besides the rest of a band.
 const usual_reach = 4
 
@@ -69,7 +72,12 @@ fn Search.wall(self, square: Int, line: Int) -> F64? {
   // The more the stripes vary, the likelier it is that one matches something faint by chance.
   least = least_height * @noise.deviation + outline.spread / 2.0
   matches = edges.filter_map(edge => edge.matching_wall(least))
-  seen = if matches.is_empty() { try through_wall(edges, 2.0 * least) } else { matches }
+  seen = if matches.is_empty() {
+    try through_wall(edges, excess, 2.0 * least, @noise)
+  } else {
+    matches
+  }
+
   height = excess.clamp(try seen.min(), try seen.max())
 
   // The rest of the excess is the line's own stripe. But the edges only give a rough height, more
@@ -83,12 +91,26 @@ fn Search.wall(self, square: Int, line: Int) -> F64? {
   if has_own_stripe { outline.excess.sign() * height } else { outline.excess }
 }
 
-// A wall that's about the same at both ends of a line goes right through it, however large the
-// line's own stripe is. Returns its height by each end.
-fn through_wall(edges: [Edge], least: F64) -> List<F64>? {
-  heights = edges.map(edge => edge.spare() - edge.shown)
-  is_clear = edges.all(edge => edge.spare() > least) and heights.all(height => height > least)
-  if is_clear and is_about(heights[0], heights[1]) { heights } else { none }
+// A wall that's about the same at both ends of a line goes right through it, if the line shows
+// enough of the fainter end. Returns its height by each end.
+fn through_wall(edges: [Edge], excess: F64, least: F64, noise: Noise) -> List<F64>? {
+  is_clear = edges.all(edge => edge.spare() > least and edge.spare() - edge.shown > least)
+  if not (is_clear and is_same_wall(edges[0], edges[1])) { return none }
+
+  // Decimals aren't exact as floats, and a line that's right on the limit has to count.
+  rounding = F64(noise.resolution) / 100.0
+  fainter = try edges.map(edge => edge.spare_height()).min()
+  if excess + rounding < least_share_shown * fainter { return none }
+
+  edges.map(edge => edge.spare_height() - edge.shown)
+}
+
+// Each line of a thick wall leaves a little more to spare at its higher end, so for the last of
+// them it's enough that the ends are about as high and as thick.
+fn is_same_wall(left: Edge, right: Edge) -> Bool {
+  is_about(left.spare() - left.shown, right.spare() - right.shown)
+    or (is_about(left.spare_height() - left.shown, right.spare_height() - right.shown)
+      and is_about(left.arriving().sum(), right.arriving().sum()))
 }
 
 fn is_about(height: F64, expected: F64) -> Bool { 0.5 < height / expected <= 1.5 }
@@ -154,6 +176,8 @@ data Edge {
 // The walls that are close enough to carry on from the line.
 fn Edge.arriving(self) -> [F64] { @beyond[@middle - 1..@middle + 2] }
 
+fn Edge.highest(self) -> F64 { @arriving().max() else panic("three lines arrive") }
+
 // From 0 if a wall beyond is just what the line would be, to 1. The same line fits best.
 fn Edge.misfit(self) -> F64 {
   gaps = @arriving().map(height => (height - @shown - @excess).abs() / @excess)
@@ -162,7 +186,7 @@ fn Edge.misfit(self) -> F64 {
 
 // The height of a wall along the line that would carry on here, if that's about the line's excess.
 fn Edge.matching_wall(self, least: F64) -> F64? {
-  highest = try @arriving().max()
+  highest = @highest()
   if highest <= max(least, 0.4 * @excess) or @is_outweighed(highest) { return none }
 
   // The wall stays on its line, moves to one beside it, or is shared between them.
@@ -180,6 +204,9 @@ fn Edge.matching_wall(self, least: F64) -> F64? {
 
 // How much of the walls beyond is left for the line, when the lines around it have had their share.
 fn Edge.spare(self) -> F64 { @left_by(@own) }
+
+// How high that is. A wall that's several lines thick has more to spare, but is no higher for it.
+fn Edge.spare_height(self) -> F64 { min(@spare(), @highest()) }
 
 // A strong wall spills onto the line beside it. That fringe may be just the height of a stripe, but
 // it can't carry on unless some line has room for the rest of the wall.

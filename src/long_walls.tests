@@ -69,5 +69,7 @@ test "a line that stands out by a quarter or more ends up as high as the fainter
   gap: Gap,
   percent: QuarterToHalf,
 ) {
-  expect plan_of(clean(gap.survey(each(25, percent)))) == plan_of(gap.survey(100))
+  // Where the walls differ by no more than noise could, that counts toward the squares' mismatch.
+  options = cleaning.Options { skipped: [:squares] }
+  expect plan_of(clean(gap.survey(each(25, percent)), options)) == plan_of(gap.survey(100))
 }
