@@ -256,3 +256,7 @@ test "a wall is kept though the line that carries it on has a low stripe" {
   survey = row_of([[(4, whole_wall)], [(4, "60 60 60 60 40 40 40 40 40 40")]])
   expect stripes_of(survey) == [(2, 4, -10)]
 }
+
+test "a wall along most of a line is kept in a strip of three, though it doesn't carry on" {
+  expect stripes_in([level_ground, level_ground, wall_leaving]) == [0, 0, 0]
+}
