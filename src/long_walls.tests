@@ -45,13 +45,13 @@ data Gap {
 type Tenths = Int where 80 <= it <= 900
 type OtherPercent = Int where 100 <= it <= 145
 type Thickness = Int where 1 <= it <= 3
-type ExtraLines = Int where 0 <= it <= 5
+type ExtraLines = Int where 0 <= it <= 7
 
 // The middle lines stand out by this share of the fainter wall.
 fn Gap.survey(self, percent: Int) -> Survey {
   hundredth = Value.units(1000 * @fainter_tenths * if @is_ditch { -1 } else { 1 })
   (left, right) = if @is_mirrored { (@other_percent, 100) } else { (100, @other_percent) }
-  lines = 4 * @thickness + 1 + @extra_lines
+  lines = 4 * @thickness - 1 + @extra_lines
   between_walls([hundredth * left, hundredth * percent, hundredth * right], lines, @thickness)
 }
 

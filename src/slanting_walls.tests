@@ -196,6 +196,27 @@ test "the plan shows just the wall that was buried, however few lines there are"
   expect errors.all(line => line.all(error => error.abs() <= 0.2))
 }
 
+type MostOfLine = Int where 12 <= it <= 17
+
+test "the plan shows a wall along most of one line, however few lines there are" (
+  lines: StripWidth,
+  run: MostOfLine,
+  is_ditch: Bool,
+  heading_error: HeadingError,
+) {
+  wall_line = each(0..lines)
+  start = each(0, 2, 20 - run)
+  buried = List.filled_by(lines, y => List.filled_by(20, x => {
+    is_on_wall = y == wall_line and start <= x < start + run
+    if not is_on_wall { 0.0 } else if is_ditch { -20.0 } else { 20.0 }
+  }))
+
+  readings =
+    List.filled_by(lines, y => buried[y].map(height => height + F64(y % 2 * heading_error)))
+  errors = errors_after_cleaning(buried, readings, width: 20, rows: 1)
+  expect errors.all(line => line.all(error => error.abs() <= 0.2))
+}
+
 // The wall is 20 high. Under a stripe of half that, its top would be as near to the other lines'
 // level as its ground is. Noise could explain a stripe of 1, so that may be left in.
 type LesserStripe = Int where -9 <= it <= 9 and it != -1 and it != 1
