@@ -79,16 +79,12 @@ fn shared_profile(lines: [List<F64?>], levels: [F64?], index: Int) -> List<F64?>
 fn ground_levels(lines: [List<F64>], noise: Noise) -> List<F64?> {
   levels = lines.map(values => stats.typical(values, noise.deviation))
   norms = [0, 1].map(first => {
-    var all_levels = List<F64>(), plain_levels = List<F64>()
+    var alike = List<LineLevel>()
     for index in first..lines.size by 2 {
-      level = levels[index] else continue
-      all_levels.push(level)
-      if stats.share_near(lines[index], level, noise.deviation) >= plain_share {
-        plain_levels.push(level)
-      }
+      if levels[index] is some(level) { alike.push(LineLevel { values: lines[index], level }) }
     }
 
-    Norm.of(if plain_levels.size >= 2 { plain_levels } else { all_levels })
+    Norm.of(likely_ground(alike, noise))
   })
 
   List.filled_by(lines.size, index => {
@@ -96,6 +92,36 @@ fn ground_levels(lines: [List<F64>], noise: Noise) -> List<F64?> {
     norm = norms[outline.first_alike(levels, index)] else return level
     ground_beside_wall(lines[index], level, norm, noise) else level
   })
+}
+
+// A line's values, and where most of them gather.
+data LineLevel { values: [F64], level: F64 }
+
+fn LineLevel.share_at(self, level: F64, noise: Noise) -> F64 {
+  stats.share_near(@values, level, noise.deviation)
+}
+
+fn LineLevel.is_plain(self, noise: Noise) -> Bool { @share_at(@level, noise) >= plain_share }
+
+// Whether part of the other line is ground at this line's level. That part could be a wall under a
+// stripe, but a wall that crosses the lines would show in this one too.
+fn LineLevel.is_ground_of(self, other: LineLevel, noise: Noise) -> Bool {
+  crossing_height = @level - other.level
+  @is_plain(noise)
+    and other.share_at(@level, noise) >= least_ground_share
+    and @share_at(@level + crossing_height, noise) == 0.0
+}
+
+// The levels that best show where the ground is, among lines that were walked the same way.
+fn likely_ground(lines: [LineLevel], noise: Noise) -> List<F64> {
+  // With only two, a wall along one of them would pass for the spread of their stripes.
+  if lines is [first, second] {
+    if first.is_ground_of(second, noise) { return [first.level] }
+    if second.is_ground_of(first, noise) { return [second.level] }
+  }
+
+  plain = lines.filter(line => line.is_plain(noise))
+  (if plain.size >= 2 { plain[..] } else { lines }).map(line => line.level)
 }
 
 // The usual level of some lines, and how much their stripes vary.
