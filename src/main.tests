@@ -108,6 +108,42 @@ test "says what's wrong with a survey file" with scenarios {
   })
 }
 
+// Cleans a survey whose squares have two lines of three readings. Its layout starts at line 5.
+fn clean_from_layout(rest: Str) -> CommandResult {
+  write_file("sheet.txt", "side 3\nlines 2\nreadings 3\nlayout\n{rest}")
+  run_command("clean sheet.txt --out results")
+}
+
+test "commas that could mean two things are refused, and nothing is saved" with scenarios {
+  squares = ["A1", "A3", "B1", "B2"].map(name => "square {name}\n50,50,50\n50,50,50\n").join("")
+  (rest, message): (Text, Text) = each(
+    ("A1,,A3\nB1,B2,\n{squares}", "line 5: this line has an empty cell (write . there)"),
+    ("A1\nsquare A1\n7,8,9\n7,,8,9\n", "line 8: this line has an empty cell (write . there)"),
+    (
+      "A1\nsquare A1\n7,5 8\n7 8 9\n",
+      "line 7: separate the readings all in the same way, by commas or by spaces"
+        + " (decimals take a point, as in 7.5)",
+    ),
+    (
+      "A1,. A3\nB1 B2 .\n{squares}",
+      "line 5: separate the squares all in the same way, by commas or by spaces",
+    ),
+  )
+
+  with_tool(() => {
+    expect clean_from_layout(rest) == CommandResult { exit_code: 1, stderr: "villa: {message}\n" }
+    expect read_file("results/plan.svg") is none
+  })
+}
+
+test "spaces around commas, commas at the end and a mix of lines are accepted" with scenarios {
+  with_tool(() => {
+    first = "square A1,,\n50, 50 ,50,,\n50  \t50\t\t50\n"
+    result = clean_from_layout("A1, A2,\n{first}square A2\n50,.,50\n50 50 50,\n")
+    expect result.exit_code == 0 and result.stdout.starts_with("Survey: 11 readings in 2 squares")
+  })
+}
+
 // A few kinds of reading, so that walls, spikes and blanks often meet, and the extremes.
 table Entry | text: Str {
   ground    | "0"
