@@ -81,8 +81,19 @@ fn type_out(edit rng: Rng, survey: Survey) -> List<Typed> {
 
 fn pick(edit rng: Rng, choices: [Text]) -> Text { choices[rng.below(choices.size)] }
 
+const spaces: List<Text> = [" ", "   ", "\t", " \t\t"]
+const commas: List<Text> = [",", ", ", " ,", "\t, \t"]
+const endings: List<Text> = ["", " ", "\t", ",", " ,,", ", ,"]
+
 fn separated(edit rng: Rng, words: [Text]) -> Text {
-  words.map(word => word + pick(edit rng, [" ", "   ", "\t", ",", ", ", " ,,"])).join("")
+  choices = if rng.chance(0.5) { commas } else { spaces }
+  gaps = List.filled_by(words.size - 1, _ => pick(edit rng, choices))
+  with_gaps(words, gaps + [pick(edit rng, endings)])
+}
+
+// Each word is followed by its gap.
+fn with_gaps(words: [Text], gaps: [Text]) -> Text {
+  List.filled_by(words.size, at => words[at] + gaps[at]).join("")
 }
 
 fn file_of(edit rng: Rng, typed: [Typed]) -> Text {
@@ -167,4 +178,43 @@ test "if the word layout is missed, that's reported where the layout starts" (se
   typed = type_out(edit rng, invent(edit rng)).filter(line => line.kind is not :layout)
   first = typed.find_where(line => line.kind is :names) else panic("there's a layout")
   expect reported_line(file_of(edit rng, typed)) == first + 1
+}
+
+// Types each row of the layout and each line of readings again, one at a time, and expects that
+// line to be refused with this advice. `retype` gets the line's entries, and may leave it out.
+fn expect_refused(seed: Int, advice: Str, retype: fn(edit Rng, [Text]) -> Text?) {
+  var rng = random.new(seed)
+  typed = type_out(edit rng, invent(edit rng))
+  for index, line in typed {
+    if line.kind is not (:names | :readings) { continue }
+    words = line.text.replace(",", " ").words().map(word => Text(word))
+    var slipped = copy typed
+    slipped[index].text = retype(edit rng, words) else continue
+    _ = parse(file_of(edit rng, slipped)) catch mistake {
+      expect mistake.line_number == index + 1 and mistake.message.contains(advice)
+      continue
+    }
+
+    panic("the line was accepted")
+  }
+}
+
+test "an empty cell before any entry is refused at its own line" (seed: Int) {
+  expect_refused(seed, "write . there", (edit rng, words) => {
+    // It's either an extra cell, or takes an entry's place.
+    var cells = copy words
+    at = rng.below(words.size)
+    if at + 1 < words.size and rng.chance(0.5) { cells[at] = "" } else { cells.insert(at, "") }
+    with_gaps(cells, cells.map(_ => pick(edit rng, commas)))
+  })
+}
+
+test "a comma between any two entries, and none between two others, is refused" (seed: Int) {
+  expect_refused(seed, "all in the same way", (edit rng, words) => {
+    if words.size < 3 { return none }
+    var gaps = List.filled_by(words.size - 3, _ => pick(edit rng, commas + spaces))
+    gaps.extend([pick(edit rng, commas), pick(edit rng, spaces)])
+    rng.shuffle(edit gaps)
+    with_gaps(words, gaps + [pick(edit rng, endings)])
+  })
 }
