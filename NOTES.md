@@ -5,10 +5,6 @@
   most of it, which side is the ground? Today the readings that touch are made to match, so the
   squares beyond are raised or lowered by its height. That's right for a terrace that covers them.
   Matching the plain ground instead would suit the road, and would flatten the terrace.
-- Should an empty cell between commas be a mistake? Today several separators in a row count as one,
-  so `7,,8,9` is read as three readings, and accepted if a line has three. An empty cell is never
-  taken for a blank, so a line that it leaves short is refused. A decimal comma is a separator too,
-  so `7,5 8` is three readings.
 - Is a small building iron, if it's over twice as strong as all of the site's long features? Today
   it is: with readings a meter apart, a room of 4 meters and height 15, among ditches of -5.5, is
   removed. Keeping it would also keep a heap of scrap of that size.
@@ -27,6 +23,7 @@
    line is only taken for one that runs right through it if it already stands out by a quarter of
    its height or more, going by the fainter end. A line that stands out by less is a stripe, and is
    never turned into the wall or the ditch.
+9. An empty cell between commas never moves a reading or a square out of its place.
 
 ## Other rules
 - The cleaned plan keeps the site's usual level, and isn't moved to zero.

@@ -122,7 +122,7 @@ test "commas that could mean two things are refused, and nothing is saved" with 
     (
       "A1\nsquare A1\n7,5 8\n7 8 9\n",
       "line 7: separate the readings all in the same way, by commas or by spaces"
-        + " (decimals take a point, as in 7.5)",
+        + " (decimals take a point)",
     ),
     (
       "A1,. A3\nB1 B2 .\n{squares}",

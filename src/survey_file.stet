@@ -14,6 +14,11 @@ const blank = "."
 const name_characters = ascii_set_where(c => c is 'a'..='z' | 'A'..='Z' | '0'..='9' | '-' | '_')
 const separators = ascii_set(" \t,")
 
+const mixed_squares = "separate the squares all in the same way, by commas or by spaces"
+
+const mixed_readings =
+  "separate the readings all in the same way, by commas or by spaces (decimals take a point)"
+
 pub data Mistake { line_number: Int, message: Text }
 
 type Setting = title | unit | bearing | side | lines | readings
@@ -21,8 +26,24 @@ type Setting = title | unit | bearing | side | lines | readings
 // A line of the file that isn't empty or a comment.
 data Row { number: Int, text: Str }
 
-fn Row.words(self) -> List<Str> {
-  @text.split_in(separators).filter(word => not word.is_empty())
+fn Row.words(self) -> List<Str> { words_in(@text) }
+
+fn words_in(text: Str) -> List<Str> {
+  text.split_in(separators).filter(word => not word.is_empty())
+}
+
+// Commas divide a row into cells. Returns the number of words in each.
+fn Row.cell_sizes(self) -> List<Int> { @text.split_in(",").map(cell => words_in(cell).size) }
+
+// Fails if the commas leave any doubt about which entry is which.
+fn Row.check_commas(self, mixed_message: Str) {
+  claim succeeds == has_clear_commas(self)
+  claim if fails mistake { mistake.line_number == @number }
+
+  sizes = @cell_sizes()
+  last = sizes.find_last_where(size => size != 0) else return
+  if sizes[..last].has(0) { fail @mistake("this line has an empty cell (write . there)") }
+  if last > 0 and sizes[..last + 1].any(size => size != 1) { fail @mistake(mixed_message) }
 }
 
 fn Row.starts_square(self) -> Bool { @text.words().first() == "square" }
@@ -153,7 +174,9 @@ fn parse_count(row: Row, text: Str) -> Count {
 
 fn parse_layout(rows: [Row]) -> Map<Text, Place> {
   claim if succeeds {
-    every row in rows { row.words().size == rows[0].words().size }
+    every row in rows {
+      has_clear_commas(row) and row.words().size == rows[0].words().size
+    }
   }
 
   claim if succeeds {
@@ -180,6 +203,7 @@ fn parse_layout(rows: [Row]) -> Map<Text, Place> {
       fail row.mistake("expected a space after \"square\"")
     }
 
+    row.check_commas(mixed_squares)
     names = row.words()
     if names.size != width {
       fail row.mistake("this row of the layout isn't as long as the first (write . for no square)")
@@ -342,6 +366,7 @@ fn parse_line(row: Row, index: Size, shape: Shape) -> Line {
   claim if succeeds { is_walked_as(result, index, row) }
   claim if fails mistake { mistake.line_number == row.number }
 
+  row.check_commas(mixed_readings)
   var readings = List<Reading?>()
   for word in row.words() { readings.push(parse_reading(row, word)) }
   if readings.size != shape.readings {

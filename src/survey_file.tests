@@ -86,8 +86,15 @@ test "reports a mistake in a square" {
   expect mistake("square A", "square") == "14: expected one name after \"square\""
   expect mistake("square A", "square\rB A") == "14: expected one name after \"square\""
   expect mistake("7 8 9", "") == "11: square B has 1 line, but should have 2"
-  expect mistake("7 8 9", each("7 8", "7,,9"))
+  expect mistake("7 8 9", each("7 8", "7,8,"))
     == "12: this line has 2 readings, but should have 3 (write . for a blank)"
+  expect mistake("7 8 9", each("7,,9", "7, \t,9", " ,8,9", "7,,8 9"))
+    == "12: this line has an empty cell (write . there)"
+}
+
+test "the rules for commas leave the settings and the headings alone" {
+  expect mistake("Long Acre", ",Long Acre,, west") == "accepted"
+  expect mistake("square A", each("square ,,A", "square A,,")) == "accepted"
 }
 
 test "reports a first heading with no space at its own line, though it would fit the layout" {

@@ -35,7 +35,7 @@ spec fn is_read_from(survey: Survey, rows: [Row]) -> Bool {
 // Each name in the layout is one square, which lies where its name does.
 spec fn is_laid_out_as(survey: Survey, layout: [Row]) -> Bool {
   squares = survey.squares
-  (every row in layout { row.words().size == survey.columns })
+  (every row in layout { has_clear_commas(row) and row.words().size == survey.columns })
     and (every square in squares { is_named_at(square.name, layout, square.column, square.row) })
     and (every at in 0..squares.size {
       every earlier in 0..at { squares[earlier].name != squares[at].name }
@@ -101,10 +101,13 @@ spec fn is_kept(entered: Map<Text, List<Line>>, rows: [Row], at: Int) -> Bool {
 // and so on were walked from right to left.
 spec fn is_walked_as(line: Line, index: Int, row: Row) -> Bool {
   words = row.words()
-  line.shift == 0 and line.readings.size == words.size and every step in 0..words.size {
-    position = if index % 2 == 0 { step } else { words.size - 1 - step }
-    is_written_as(line.readings[position], words[step])
-  }
+  has_clear_commas(row)
+    and line.shift == 0
+    and line.readings.size == words.size
+    and every step in 0..words.size {
+      position = if index % 2 == 0 { step } else { words.size - 1 - step }
+      is_written_as(line.readings[position], words[step])
+    }
 }
 
 // Whether this is exactly the reading or the blank that was written, with nothing removed.
@@ -114,7 +117,18 @@ spec fn is_written_as(slot: Reading?, word: Str) -> Bool {
 }
 
 spec fn is_full_line(row: Row, shape: Shape) -> Bool {
-  row.words().size == shape.readings and every word in row.words() { is_entry(word) }
+  has_clear_commas(row)
+    and row.words().size == shape.readings
+    and every word in row.words() { is_entry(word) }
+}
+
+// Whether each entry that follows a comma is in the place that the commas give it, because its own
+// cell and all of those before it hold one entry each.
+spec fn has_clear_commas(row: Row) -> Bool {
+  sizes = row.cell_sizes()
+  every cell in 1..sizes.size {
+    sizes[cell] == 0 or every at in 0..=cell { sizes[at] == 1 }
+  }
 }
 
 // Whether a word stands for a reading or a blank.
