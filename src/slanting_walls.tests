@@ -175,6 +175,15 @@ test "the plan shows just the wall or the ditch that was buried, however wide it
   expect errors.all(line => line.all(error => error.abs() <= 0.2))
 }
 
+test "nothing is removed from a strip of three, where a wall ends halfway along its lines" {
+  buried = List.filled_by(3, y => List.filled_by(30, x => {
+    if y == 1 and 5 <= x < 25 { 70.0 } else { 50.0 }
+  }))
+
+  errors = errors_after_cleaning(buried, buried, width: 10, rows: 1)
+  expect errors.all(line => line.all(error => error == 0.0))
+}
+
 type StripWidth = Int where 2 <= it <= 8
 
 test "the plan shows just the wall that was buried, however few lines there are" (
