@@ -50,5 +50,39 @@ test "the noise is about right, whatever the instrument's step and however a few
   expect 0.7 * wobble < steps < 1.1
 }
 
+type StripWidth = Int where 2 <= it <= 5
+type WallLength = Int where 0 <= it <= 40
+type Height = Int where 15 <= it <= 500
+
+// The noise is 1, and a strip has few readings to measure that by.
+test "a wall along any part of a line isn't taken for noise, however few lines there are" (
+  seed: Int,
+  lines: StripWidth,
+  start: Index,
+  other_length: WallLength,
+  height: Height,
+) {
+  var rng = random.new(seed)
+  wall_line = each(0..lines)
+  length = each(20, other_length)
+  wall = F64(each(height, -height))
+  survey = sketch(List.filled_by(lines, y => {
+    values = List.filled_by(40, x => {
+      rng.normal() + if y == wall_line and start <= x < start + length { wall } else { 0.0 }
+    })
+
+    values.map(value => value.to_fixed(1)).join(" ")
+  }))
+
+  expect 0.25 < Noise.measure(survey).deviation < 5.0
+}
+
+test "readings that were each entered twice are as noisy as they were" (seed: Int) {
+  var rng = random.new(seed)
+  lines = List.filled_by(8, _ => List.filled_by(20, _ => Value(rng.between(0, 100))))
+  doubled = lines.map(line => line.flat_map(value => [value, value]))
+  expect Noise.measure(survey_of(doubled)) == Noise.measure(survey_of(lines))
+}
+
 expect Noise { deviation: 1.0, resolution: 0.1 }.correction(-1.23456) == -1.23
 expect Noise { deviation: 1.0, resolution: 0.000_001 }.correction(0.000_001_2) == 0.000_001

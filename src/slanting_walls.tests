@@ -188,13 +188,16 @@ type StripWidth = Int where 2 <= it <= 8
 
 test "the plan shows just the wall that was buried, however few lines there are" (
   lines: StripWidth,
+  runs: [Run; 2],
   is_ditch: Bool,
   zeros: [Zero; 3],
   heading_error: HeadingError,
 ) {
   wall_line = each(0..lines)
+  [left, right] = each([5, 5], [6, 6], runs)
   buried = List.filled_by(lines, y => List.filled_by(30, x => {
-    if y != wall_line or not (4 <= x < 26) { 0.0 } else if is_ditch { -20.0 } else { 20.0 }
+    is_on_wall = y == wall_line and 10 - left <= x < 20 + right
+    if not is_on_wall { 0.0 } else if is_ditch { -20.0 } else { 20.0 }
   }))
 
   readings = List.filled_by(lines, y => List.filled_by(30, x => {
