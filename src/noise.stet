@@ -4,6 +4,12 @@ import ./reading { Value }
 import ./stats
 import ./survey { Survey }
 
+// A jump is over this many times the usual change from one reading to the next.
+const least_jump = 4.0
+
+// Noise has a few jumps of its own, but they seldom make it this many times larger.
+const most_inflation = 2.5
+
 pub data Noise {
   deviation: F64,     // the standard deviation of a reading in plain ground, which is above 0
   resolution: Value,  // the last decimal place that the readings use
@@ -15,21 +21,53 @@ pub fn Noise.measure(survey: Survey) -> Noise {
     while reading.original % resolution != 0 { resolution = resolution.div(10, :down) }
   }
 
-  // A stripe adds the same to all the differences between two lines, so it leaves their spread
-  // alone.
-  var spreads = List<F64>()
-  for square in survey.squares {
+  // However steady the readings are, they may flicker by a step.
+  flicker = F64(usual_step(survey) else resolution) / 2.0
+  Noise { deviation: max(wobble(survey, flicker) else flicker, flicker), resolution }
+}
+
+// A stripe adds the same to all the differences between two lines, so it leaves their spread alone.
+fn wobble(survey: Survey, flicker: F64) -> F64? {
+  pairs = survey.squares.flat_map(square => {
     lines = square.lines.map(line => line.values())
-    for index in 1..lines.size {
-      if stats.spread(stats.differences(lines[index], lines[index - 1])) is some(spread) {
-        spreads.push(spread / F64(2).sqrt())
-      }
+    List.filled_by(lines.size - 1, above => stats.differences(lines[above + 1], lines[above]))
+  })
+
+  // A wall along part of a line does spread them, and in a narrow strip that can be most of the
+  // pairs. They jump where it ends, so see whether the jumps are what's been measured.
+  changes = pairs.flat_map(pair => {
+    List.filled_by(max(pair.size - 1, 0), at => (pair[at + 1] - pair[at]).abs())
+  })
+
+  least = least_jump * max(stats.median(changes) else 0.0, 2.0 * flicker)
+  overall = try usual_deviation(pairs)
+  between_jumps = try usual_deviation(pairs.map(pair => without_jumps(pair, least)))
+  if overall > most_inflation * between_jumps { between_jumps } else { overall }
+}
+
+// The deviation of one reading, going by the differences between each pair of lines.
+fn usual_deviation(pairs: [List<F64>]) -> F64? {
+  (try stats.median(pairs.filter_map(pair => stats.spread(pair)))) / F64(2).sqrt()
+}
+
+// Brings the stretches between jumps to one level. Only a jump that could account for the values'
+// spread counts. If there are more than a few, they're noise, and the values are left as they are.
+fn without_jumps(values: [F64], least: F64) -> List<F64> {
+  spread = stats.spread(values) else return []
+  jump = max(least, spread / 2.0)
+  var stretches = List<[F64]>(), start = 0
+  for end in 1..=values.size {
+    if end == values.size or (values[end] - values[end - 1]).abs() > jump {
+      stretches.push(values[start..end])
+      start = end
     }
   }
 
-  // However steady the readings are, they may flicker by a step.
-  flicker = F64(usual_step(survey) else resolution) / 2.0
-  Noise { deviation: max(stats.median(spreads) else flicker, flicker), resolution }
+  if F64(stretches.size) > F64(values.size).sqrt().round() { return values }
+  stretches.flat_map(stretch => {
+    level = stretch.sum() / F64(stretch.size)
+    stretch.map(value => value - level)
+  })
 }
 
 // A larger step can't be told from the height of the walls in a survey that has no noise.

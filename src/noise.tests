@@ -50,11 +50,29 @@ test "the noise is about right, whatever the instrument's step and however a few
   expect 0.7 * wobble < steps < 1.1
 }
 
+data Wall { line: Int, start: Int, length: Int, height: Int }
+
+// The noise that's measured in lines of 40 readings, where it's really 1.
+fn noise_in_strip(seed: Int, lines: Size, wall: Wall) -> F64 {
+  var rng = random.new(seed)
+  survey = sketch(List.filled_by(lines, y => {
+    values = List.filled_by(40, x => {
+      is_on_wall = y == wall.line and wall.start <= x < wall.start + wall.length
+      rng.normal() + if is_on_wall { F64(wall.height) } else { 0.0 }
+    })
+
+    values.map(value => value.to_fixed(1)).join(" ")
+  }))
+
+  Noise.measure(survey).deviation
+}
+
 type StripWidth = Int where 2 <= it <= 5
 type WallLength = Int where 0 <= it <= 40
 type Height = Int where 15 <= it <= 500
 
-// The noise is 1, and a strip has few readings to measure that by.
+// A strip has few readings to measure by. What matters is that the wall is over three times the
+// noise.
 test "a wall along any part of a line isn't taken for noise, however few lines there are" (
   seed: Int,
   lines: StripWidth,
@@ -62,19 +80,19 @@ test "a wall along any part of a line isn't taken for noise, however few lines t
   other_length: WallLength,
   height: Height,
 ) {
-  var rng = random.new(seed)
-  wall_line = each(0..lines)
-  length = each(20, other_length)
-  wall = F64(each(height, -height))
-  survey = sketch(List.filled_by(lines, y => {
-    values = List.filled_by(40, x => {
-      rng.normal() + if y == wall_line and start <= x < start + length { wall } else { 0.0 }
-    })
+  wall = Wall {
+    line: each(0..lines),
+    start,
+    length: each(20, other_length),
+    height: each(height, -height),
+  }
 
-    values.map(value => value.to_fixed(1)).join(" ")
-  }))
+  expect 0.25 < noise_in_strip(seed, lines, wall) < 5.0
+}
 
-  expect 0.25 < Noise.measure(survey).deviation < 5.0
+test "a wall isn't taken for noise when the noise has a jump of its own along it" {
+  wall = Wall { line: 0, start: 7, length: 20, height: 15 }
+  expect 0.5 < noise_in_strip(4_323_389_671_542_620_699, 2, wall) < 1.5
 }
 
 test "readings that were each entered twice are as noisy as they were" (seed: Int) {
