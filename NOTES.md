@@ -1,13 +1,7 @@
 # Notes
 
 ## Open questions
-- When a road, a ditch or a floor that's over two meters wide stops right at a square's edge, along
-  most of it, which side is the ground? Today the readings that touch are made to match, so the
-  squares beyond are raised or lowered by its height. That's right for a terrace that covers them.
-  Matching the plain ground instead would suit the road, and would flatten the terrace.
-- Is a small building iron, if it's over twice as strong as all of the site's long features? Today
-  it is: with readings a meter apart, a room of 4 meters and height 15, among ditches of -5.5, is
-  removed. Keeping it would also keep a heap of scrap of that size.
+None.
 
 ## Rules that must always hold
 1. A reading's cleaned value plus its removed value is exactly the number that we entered, wherever
@@ -15,21 +9,24 @@
 2. No reading is lost, and none is made up.
 3. A line is shifted only when that makes it agree better with its neighbors.
 4. Ground that we didn't survey is visibly blank in every picture.
-5. Cleaning takes out stripes, stagger, mismatched squares and iron, and leaves the walls.
+5. Cleaning takes out stripes, stagger, mismatched squares and iron, and leaves the walls, within
+   the limits that README.md gives under "Walls along the lines" and "Other limits".
 6. A mistake in the survey file is reported with its line number, and never guessed at.
 7. Our survey file is never overwritten.
 8. A wall or a ditch that's seen to carry on into the next square, on the same line or on the one
    either side of it, isn't removed as a stripe. Its line's real stripe is still leveled. But a
    line is only taken for one that runs right through it if it already stands out by a quarter of
    its height or more, going by the fainter end. A line that stands out by less is a stripe, and is
-   never turned into the wall or the ditch.
+   never turned into the wall or the ditch. The other limits of this rule are in README.md, under
+   "Walls along the lines" and "Other limits".
 9. An empty cell between commas never moves a reading or a square out of its place.
 
 ## Other rules
 - The cleaned plan keeps the site's usual level, and isn't moved to zero.
 - Corrections are rounded to one more decimal than the readings have, up to six. Readings never are.
 - Every threshold is a multiple of the noise that's measured in the survey. That's taken to be at
-  least half of the step that most readings change by: 1, 0.5, 0.1, 0.05 and so on.
+  least half of the step that most readings change by: 1, 0.5, 0.1, 0.05 and so on. The jumps at the
+  ends of walls are left out of it where they'd be most of it, as in a narrow strip.
 - Leveling brings all of a square's lines to one level, so it removes a slope across the lines along
   with the instrument's drift. A slope along the lines is kept.
 - A line is compared with the others that were walked its way, or with the rest if there are none.
@@ -46,11 +43,15 @@
 - The step between two squares is measured over a fifth of each, or five readings if that's more.
   If both are mostly plain ground, and that shows a clearly different step along over a quarter of
   their edge, that step counts instead.
+- Where a road, a ditch or a floor that's over two meters wide stops right at a square's edge, along
+  most of it, the readings that touch are matched. So the squares beyond are raised or lowered by its
+  height, as they would be for a terrace.
 - Squares that share no surveyed edge with the rest are matched by the level of their plain ground.
 - A spike is at least twice as strong as the site's walls, and ends within a few meters. It's
   replaced by the ground around it, or by the wall that runs through it. Its fringe goes with it,
   as far as that fades. A few pieces of iron that line up by chance, among more that don't, aren't
   counted as the site's walls. Nothing is tamed on a line with no other for several meters.
+- A small building that's over twice as strong as the site's long features may be taken for iron.
 - A line moves by a whole number of readings, and by no more than a third of its length. One that
   crosses nothing gives no sign of being out of step, so it usually stays where it was entered.
 - A reading that a shift carries past its square's edge, or onto unsurveyed ground, stays in the
