@@ -1,18 +1,21 @@
 # Notes
 
 ## Open questions
-None.
+- Should an `iron` with no reading around it be let off when it has nothing left to tame? That's so
+  for `iron A1 4 4` followed by `iron A1 3-5 3-5`. The ticket makes no exception, so for now the
+  first is reported as a mistake, and has to be deleted.
 
 ## Rules that must always hold
 1. A reading's cleaned value plus its removed value is exactly the number that we entered, wherever
    the reading was moved.
 2. No reading is lost, and none is made up.
-3. A line is shifted only when that makes it agree better with its neighbors.
+3. A line is shifted only when that makes it agree better with its neighbors, even if we ask for it.
 4. Ground that we didn't survey is visibly blank in every picture.
 5. Cleaning takes out stripes, stagger, mismatched squares and iron, and leaves the walls, within
    the limits that README.md gives under "Walls along the lines" and "Other limits".
-6. A mistake in the survey file is reported with its line number, and never guessed at.
-7. Our survey file is never overwritten.
+6. A mistake in the survey file or the corrections file is reported with its line number, and never
+   guessed at.
+7. Neither our survey file nor our corrections file is ever overwritten.
 8. A wall or a ditch that's seen to carry on into the next square, on the same line or on the one
    either side of it, isn't removed as a stripe. Its line's real stripe is still leveled. But a
    line is only taken for one that runs right through it if it already stands out by a quarter of
@@ -20,10 +23,13 @@ None.
    never turned into the wall or the ditch. The other limits of this rule are in README.md, under
    "Walls along the lines" and "Other limits".
 9. An empty cell between commas never moves a reading or a square out of its place.
+10. A correction by hand changes only what it names, except that a shift that no longer helps is put
+    back. Nothing is guessed again. Rules 5 and 8 are about the guesses, which we may overrule.
 
 ## Other rules
 - The cleaned plan keeps the site's usual level, and isn't moved to zero.
-- Corrections are rounded to one more decimal than the readings have, up to six. Readings never are.
+- The amounts that the program guesses are rounded to one more decimal than the readings have, up to
+  six. Readings never are, and nor are the amounts in our corrections.
 - Every threshold is a multiple of the noise that's measured in the survey. That's taken to be at
   least half of the step that most readings change by: 1, 0.5, 0.1, 0.05 and so on. The jumps at the
   ends of walls are left out of it where they'd be most of it, as in a narrow strip.
@@ -69,3 +75,16 @@ None.
   Below a layout that has `A1`, the line `squareA1` is a mistyped heading, and not another name.
 - A run replaces the files of the same names in its folder, including practice.txt, and leaves the
   rest. Each file is saved whole, but a run that's cut off can leave some old and some new.
+- The readings around an `iron` are all outside its area, so one inside it that a later `keep` frees
+  isn't among them. They're taken where they were entered, after every `stripe`, `mismatch` and `keep`
+  in the file. One that only the program tamed counts, at its tamed value.
+- A shift in a correction is a whole number with no point. Lines and places are plain digits.
+- Only a line's last `shift` counts. If that's put back, the line goes to 0 and not to an earlier
+  shift or the program's, and an earlier `shift` doesn't make it `by_hand`.
+- A correction that covers only blanks is counted, but marks nothing as `by_hand`.
+- A reading that was corrected by hand is outlined where it's drawn, after any shift. The outline's
+  key is left out if no reading is `by_hand`.
+- A mistake in the survey file is reported even if the corrections file can't be read. A mistake in
+  either is reported before a result that would overwrite one.
+- The numbers along a picture's top and left start again in each square, and count places on the
+  ground. So a shifted reading's own place is the one that it has in raw.svg.
