@@ -1,5 +1,6 @@
 // Draws a survey as an SVG picture, with a title, a key, a scale bar and a north arrow.
 import markup
+import ./margins
 import ./shading { Cell, Layer, Scale, barley, darkest, gap_color }
 import ./survey { Line, Shape, Square, Survey }
 
@@ -24,7 +25,11 @@ pub fn draw(survey: Survey, view: View) -> Text {
   height = side * F64(survey.rows)
   page_height = pixels(header_height + height + footer_height)
   squares = survey.squares.map(square => draw_square(square, survey.shape, side, scale))
-  notes = if view is :removed { annotations(survey, side) } else { [] }
+  notes = match view {
+    :raw | :removed => annotations(survey, side) + [margin_numbers(survey, side)]
+    :plan | :truth => []
+  }
+
   page: Html = """
     <svg xmlns="http://www.w3.org/2000/svg" width="{pixels(page_width)}" height="{page_height}"
       viewBox="0 0 {pixels(page_width)} {page_height}" font-family="Georgia, serif" font-size="14">
@@ -106,6 +111,28 @@ fn annotations(survey: Survey, side: F64) -> List<Html> {
       </g>
       """
   })
+}
+
+// Numbers places along the top and lines down the left, as a correction counts them.
+fn margin_numbers(survey: Survey, side: F64) -> Html {
+  var labels = List<Html>(), ticks = ""
+  for mark in margins.places(survey, side) {
+    x = pixels(mark.at)
+    ticks.add("M{x} 0v-3")
+    labels.push("<text x=\"{x}\" y=\"-5\" text-anchor=\"middle\">{mark.number}</text>\n")
+  }
+
+  for mark in margins.lines(survey, side) {
+    baseline = pixels(mark.at + margins.font_size / 3.0)
+    ticks.add("M0 {pixels(mark.at)}h-3")
+    labels.push("<text x=\"-5\" y=\"{baseline}\" text-anchor=\"end\">{mark.number}</text>\n")
+  }
+
+  """
+    <g class="margins" font-size="{pixels(margins.font_size)}">
+    <path stroke="#333" d="{ticks}"/>
+    {labels}</g>
+    """
 }
 
 // Points the way that the line moved, from the end of its readings that left a gap.

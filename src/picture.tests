@@ -94,3 +94,17 @@ test "the picture of what was removed is red where readings were lowered, and bl
 }
 
 expect key_label(-0.04, 1) == "0" and key_label(-0.26, 1) == "-0.3"
+
+test "only the raw and removed pictures name and edge the squares, and number their margins" {
+  view = each(View.all)
+  svg = draw(survey_file.parse(small_survey), view)
+  part = each(
+    ">A</text>",
+    `<rect width="480" height="480" fill="none"`,
+    `<text x="560" y="-5" text-anchor="middle">1</text>`,
+    `<text x="880" y="-5" text-anchor="middle">3</text>`,
+    `<text x="-5" y="363.67" text-anchor="end">2</text>`,
+  )
+
+  expect svg.contains(part) == (view is :raw | :removed)
+}
