@@ -3,6 +3,8 @@ import cli
 import io
 import system
 import ./cleaning
+import ./corrections
+import ./corrections_file
 import ./picture
 import ./practice
 import ./readings_csv
@@ -19,6 +21,7 @@ data Clean {
   out: cli.File,                                 // the folder to save the results in
   skip: List<cleaning.Step>,                     // leave a step out
   max_shift: Size = cleaning.default_max_shift,  // the most readings that a line may be moved by
+  corrections: cli.File?,                        // a file of corrections to make by hand
 }
 
 data Practice {
@@ -27,18 +30,22 @@ data Practice {
 }
 
 Command is cli.Cli
-Clean is cli.Cli { out as "-o --out FOLDER", skip as "--skip STEP" }
+
+Clean is cli.Cli {
+  out as "-o --out FOLDER", skip as "--skip STEP", corrections as "--corrections FILE"
+}
+
 Practice is cli.Cli { out as "-o --out FOLDER" }
 
 // The ways that a run can fail. Each one holds the message for the user.
-type Failure = bad_survey(Text) | read_failed(Text) | would_overwrite(Text) | write_failed(Text)
+type Failure = mistake(Text) | read_failed(Text) | would_overwrite(Text) | write_failed(Text)
 
 data Output { name: Text, contents: Text }
 data Results { summary: Text, outputs: List<Output> }
 
 fn Output.path_in(self, folder: Path) -> Path { "{folder}/{@name}" }
 
-fn clean_file(path: Path, options: cleaning.Options, folder: Path) {
+fn clean_file(path: Path, corrections_path: Path?, options: cleaning.Options, folder: Path) {
   // Nothing is saved to a place until it's been found not to be the survey file.
   claim before io.save(target, _, _) { io.is_same_file(path, target) returned false }
   claim never uses files except [files.read, io.make_folders, io.save]
@@ -53,24 +60,40 @@ fn clean_file(path: Path, options: cleaning.Options, folder: Path) {
 
   contents = io.read(path) catch e { fail Failure.read_failed("{e}") }
   survey = survey_file.parse(contents) catch e {
-    fail Failure.bad_survey("line {e.line_number}: {e.message}")
+    fail Failure.mistake("line {e.line_number}: {e.message}")
   }
 
-  results = process(survey, options)
-  refuse_to_overwrite(path, results.outputs, folder)
+  var cleaned = cleaning.clean(survey, options)
+  if corrections_path is some(file) { correct(edit cleaned, file) }
+
+  results = present(survey, cleaned)
+  refuse_to_overwrite(path, "survey", results.outputs, folder)
+  if corrections_path is some(file) {
+    refuse_to_overwrite(file, "corrections", results.outputs, folder)
+  }
+
   deliver(results, folder)
+}
+
+fn correct(edit cleaned: Survey, path: Path) {
+  contents = io.read(path) catch e { fail Failure.read_failed("{e}") }
+  {
+    written = corrections_file.parse(contents, cleaned)
+    corrections.apply(edit cleaned, written)
+  } catch e {
+    fail Failure.mistake("corrections line {e.line_number}: {e.message}")
+  }
 }
 
 fn clean_practice_site(seed: Int, folder: Path) {
   site = practice.invent(seed)
-  var results = process(site.survey, cleaning.Options {})
+  var results = present(site.survey, cleaning.clean(site.survey))
   results.outputs.push(Output { name: "practice.txt", contents: survey_file.write(site.survey) })
   results.outputs.push(Output { name: "truth.svg", contents: picture.draw(site.truth, :truth) })
   deliver(results, folder)
 }
 
-fn process(entered: Survey, options: cleaning.Options) -> Results {
-  cleaned = cleaning.clean(entered, options)
+fn present(entered: Survey, cleaned: Survey) -> Results {
   Results {
     summary: summary.write(cleaned),
     outputs: [
@@ -82,7 +105,7 @@ fn process(entered: Survey, options: cleaning.Options) -> Results {
   }
 }
 
-fn refuse_to_overwrite(input: Path, outputs: [Output], folder: Path) {
+fn refuse_to_overwrite(input: Path, kind: Str, outputs: [Output], folder: Path) {
   for at, output in outputs {
     invariant every earlier in outputs[..at] {
       io.is_same_file(input, earlier.path_in(folder)) returned false
@@ -93,7 +116,7 @@ fn refuse_to_overwrite(input: Path, outputs: [Output], folder: Path) {
     }
 
     if is_input {
-      fail Failure.would_overwrite("{output.name} would overwrite the survey file")
+      fail Failure.would_overwrite("{output.name} would overwrite the {kind} file")
     }
   }
 }
@@ -114,7 +137,7 @@ fn run(command: Command) {
   match command {
     :clean(file, clean) => {
       options = cleaning.Options { skipped: clean.skip, max_shift: clean.max_shift }
-      clean_file(file.path(), options, clean.out.path())
+      clean_file(file.path(), clean.corrections?.path(), options, clean.out.path())
     }
     :practice(options) => clean_practice_site(options.seed, options.out.path())
   }
@@ -129,7 +152,7 @@ fn main() -> u8 {
   command = cli.read<Command>("villa") catch e { return cli.report(e) }
   run(command) catch failure {
     return match failure {
-      :bad_survey(message) => report_error(1, message)
+      :mistake(message) => report_error(1, message)
       :read_failed(message) | :would_overwrite(message) => report_error(2, message)
       :write_failed(message) => report_error(3, message)
     }

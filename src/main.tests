@@ -265,3 +265,88 @@ test "the saved table keeps the spec's rules when lines are shifted beside blank
   square = walked.map(line => line.words().map(word => Text(word)))
   with_tool(() => { expect check_rules([square, square]) == 16 })
 }
+
+// A line of level ground.
+fn level(value: Int, readings: Size = 10) -> Text { List.filled(readings, "{value}").join(" ") }
+
+fn level_square(value: Int, lines: Size = 8) -> List<Text> { List.filled(lines, level(value)) }
+
+// Cleans a row of squares named A1, A2 and so on, whose lines are given as they were walked.
+fn clean_by_hand(squares: [List<Text>], hand: Str, options: Str = "") -> CommandResult {
+  lines = squares[0].size
+  var text = "side {lines}\nlines {lines}\nreadings {squares[0][0].words().count()}\nlayout\n"
+  text.add(List.filled_by(squares.size, index => "A{index + 1}").join(" "))
+  for index, square in squares { text.add("\nsquare A{index + 1}\n{square.join("\n")}") }
+  write_file("site.txt", text)
+  write_file("hand.txt", hand)
+  run_command("clean site.txt --out results --corrections hand.txt {options}")
+}
+
+// What a run prints, given its table's rows and the paragraphs after them.
+fn summary_of(size: Str, rows: [Str], notes: Str) -> CommandResult {
+  CommandResult {
+    stdout: """
+      Survey: {size}
+
+      square  largest stripe  mismatch  readings tamed  lines shifted
+      {rows.join("\n")}
+
+      {notes}
+
+      Saved plan.svg, removed.svg, raw.svg, readings.csv
+
+      """,
+  }
+}
+
+test "a wall that was taken for a stripe is put back by hand" with scenarios {
+  var walled = level_square(50), striped = level_square(50)
+  walled[2] = level(70)
+  striped[5] = level(54)
+  hand = "# The trench found a wall under this line.\n\nstripe A1 3 0\n"
+  with_tool(() => {
+    expect clean_by_hand([walled, striped], hand) == summary_of(
+      "160 readings in 2 squares",
+      [
+        "A1                   0         0               0              0",
+        "A2                   4         0               0              0",
+      ],
+      "Corrections by hand: 1",
+    )
+  })
+}
+
+test "corrections that later ones replace are still counted" with scenarios {
+  hand = "mismatch A2 3\nmismatch A2 7.25\nstripe A3 even -1.5\nstripe A3 4-8 0\n"
+  with_tool(() => {
+    expect clean_by_hand([level_square(50), level_square(60), level_square(44)], hand)
+      == summary_of(
+        "240 readings in 3 squares",
+        [
+          "A1                   0         0               0              0",
+          "A2                   0      7.25               0              0",
+          "A3                 1.5        -6               0              0",
+        ],
+        "Corrections by hand: 4",
+      )
+  })
+}
+
+test "nothing is saved if either file is at fault, and the survey's mistakes come first"
+    with scenarios {
+  (survey, hand, exit_code, message): (Str, Str, u8, Str) = each(
+    ("field.txt", "typo.txt", 1, `corrections line 1: there's no correction called "lnes"`),
+    ("field.txt", "x", 2, `"x": no such file or folder`),
+    ("field.txt", "raw.svg", 2, "raw.svg would overwrite the corrections file"),
+    ("typo.txt", "typo.txt", 1, `line 1: there's no setting called "lnes"`),
+    ("typo.txt", "x", 1, `line 1: there's no setting called "lnes"`),
+  )
+
+  with_tool(() => {
+    write_file("typo.txt", "lnes 2\nlayout\n")
+    write_file("raw.svg", "mismatch A 1")
+    expect run_command("clean {survey} --out . --corrections {hand}")
+      == CommandResult { exit_code, stderr: "villa: {message}\n" }
+    expect read_file("plan.svg") is none and read_file("raw.svg") == "mismatch A 1"
+  })
+}

@@ -6,6 +6,9 @@ pub type Value = Decimal(6)
 // Why an amount was removed.
 pub type Cause = stripe | mismatch | spike
 
+// What a correction by hand sets.
+pub type Change = stripe(Value) | mismatch(Value)
+
 pub type Reading {
   pub readonly original: Value,
   pub readonly cleaned: Value,
@@ -51,6 +54,13 @@ pub fn Reading.remove(edit self, cause: Cause, amount: Value) {
     :stripe => @stripe += amount
     :mismatch => @mismatch += amount
     :spike => @spike += amount
+  }
+}
+
+pub fn Reading.correct(edit self, change: Change) {
+  match change {
+    :stripe(amount) => @remove(:stripe, amount - @stripe)
+    :mismatch(amount) => @remove(:mismatch, amount - @mismatch)
   }
 }
 

@@ -22,6 +22,8 @@ pub fn write(survey: Survey) -> Text {
     text.add("{hidden.with_noun("reading", "readings")}\n")
   }
 
+  if survey.correction_count is some(count) { text.add("\nCorrections by hand: {count}\n") }
+
   text
 }
 

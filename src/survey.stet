@@ -58,6 +58,7 @@ pub data Survey {
   columns: Int,
   rows: Int,
   squares: List<Square>,
+  correction_count: Size? = none,  // none unless a corrections file has been applied
 }
 
 // Whether the line at this index in a square was walked from right to left.

@@ -24,7 +24,7 @@ pub data Mistake { line_number: Int, message: Text }
 type Setting = title | unit | bearing | side | lines | readings
 
 // A line of the file that isn't empty or a comment.
-data Row { number: Int, text: Str }
+pub data Row { number: Int, text: Str }
 
 fn Row.words(self) -> List<Str> { words_in(@text) }
 
@@ -48,7 +48,7 @@ fn Row.check_commas(self, mixed_message: Str) {
 
 fn Row.starts_square(self) -> Bool { @text.words().first() == "square" }
 
-fn Row.mistake(self, message: Str) -> Mistake { Mistake { line_number: @number, message } }
+pub fn Row.mistake(self, message: Str) -> Mistake { Mistake { line_number: @number, message } }
 
 // Where the layout puts a square, and the line of the file that says so.
 data Place { column: Int, row: Int, line_number: Int }
@@ -115,14 +115,17 @@ fn significant_rows(contents: [u8]) -> List<Row> {
 
   var rows = List<Row>()
   for index, bytes in contents.split('\n').list() {
-    line = bytes.utf8() else fail Mistake { line_number: index + 1, message: "this isn't UTF-8" }
-    text = line.trim_prefix("\u{feff}").trim()
-    if not text.is_empty() and not text.starts_with("#") {
-      rows.push(Row { number: index + 1, text })
-    }
+    if significant_row(index + 1, bytes) is some(row) { rows.push(row) }
   }
 
   rows
+}
+
+// Returns none for an empty line or a comment.
+pub fn significant_row(number: Int, bytes: [u8]) -> Row? {
+  line = bytes.utf8() else fail Mistake { line_number: number, message: "this isn't UTF-8" }
+  text = line.trim_prefix("\u{feff}").trim()
+  if text.is_empty() or text.starts_with("#") { none } else { Row { number, text } }
 }
 
 fn cut_before_square(rows: [Row]) -> ([Row], [Row]) {
@@ -386,10 +389,11 @@ fn parse_reading(row: Row, word: Str) -> Reading? {
   claim if fails mistake { mistake.line_number == row.number }
 
   if word == blank { return none }
-  if Value.read(word) is some(value) and -max_reading <= value <= max_reading {
-    return Reading(value)
-  }
+  Reading(parse_amount(row, word))
+}
 
+pub fn parse_amount(row: Row, word: Str) -> Value {
+  if Value.read(word) is some(value) and -max_reading <= value <= max_reading { return value }
   fail row.mistake("\"{word}\" isn't a number from -1000000 to 1000000 with at most 6 decimals")
 }
 

@@ -1,0 +1,65 @@
+// Reads a file of corrections, which has one to a line. README.md describes it.
+import ./corrections { Correction, Span }
+import ./reading { Change }
+import ./survey { Count, Shape, Survey }
+import ./survey_file { Row, parse_amount }
+
+// The word that starts a correction.
+table Kind | example: Str {
+  stripe   | "stripe A1 3 -2.5"
+  mismatch | "mismatch A1 10"
+}
+
+// Fails at the first mistake.
+pub fn parse(contents: [u8], survey: Survey) -> List<Correction> {
+  var corrections = List<Correction>()
+  for index, bytes in contents.split('\n').list() {
+    row = survey_file.significant_row(index + 1, bytes) else continue
+    corrections.push(parse_row(row, survey))
+  }
+
+  corrections
+}
+
+fn parse_row(row: Row, survey: Survey) -> Correction {
+  words = row.text.words().list()
+  kind =
+    Kind.from_name(words[0]) else fail row.mistake("there's no correction called \"{words[0]}\"")
+  expected = kind.example.words().count()
+  if words.size != expected {
+    fail row.mistake("expected {expected} words, as in \"{kind.example}\"")
+  }
+
+  square = survey.squares.find_where(square => square.name == words[1])
+    else fail row.mistake("square {words[1]} isn't in the layout")
+  shape = survey.shape
+  (lines, places, change): (Span, Span, Change) = match kind {
+    :stripe => (
+      parse_lines(row, words[2], shape),
+      whole(shape.readings),
+      :stripe(parse_amount(row, words[3])),
+    )
+    :mismatch => (whole(shape.lines), whole(shape.readings), :mismatch(parse_amount(row, words[2])))
+  }
+
+  Correction { square, lines, places, change }
+}
+
+fn whole(count: Count) -> Span { Span { first: 0, last: count - 1 } }
+
+fn parse_lines(row: Row, word: Str, shape: Shape) -> Span {
+  if word == "even" { return Span { ..whole(shape.lines), only_even: true } }
+  parse_span(row, word, shape.lines, "line")
+}
+
+fn parse_span(row: Row, word: Str, count: Count, noun: Str) -> Span {
+  (from, to) = word.cut('-')
+  (some(first), some(last)) = (from.parse_digits(10), (to else from).parse_digits(10))
+    else fail row.mistake("\"{word}\" isn't a {noun} or a range of them, such as 4 or 4-5")
+  if first > last { fail row.mistake("the range {word} is backwards") }
+  if first < 1 or last > count {
+    fail row.mistake("{word} is outside the square, whose {noun}s are 1 to {count}")
+  }
+
+  Span { first: first - 1, last: last - 1 }
+}
