@@ -1,7 +1,8 @@
 // Corrects a cleaned survey by hand. Each correction replaces just what it names, and nothing is
 // guessed again.
-import ./reading { Change }
+import ./reading { Change, Value }
 import ./survey { Line, Square, Survey }
+import ./survey_file { Mistake }
 
 // Some of a square's lines, or of a line's places. These are indexes, and `last` is included.
 pub data Span { first: Size, last: Size, only_even: Bool = false }
@@ -12,15 +13,22 @@ fn Span.has(self, index: Int) -> Bool {
 }
 
 pub data Correction {
-  square: Size,  // its index in the survey
+  line_number: Int,  // in the corrections file
+  square: Size,      // its index in the survey
   lines: Span,
   places: Span,  // as the readings were entered, before any shift
   change: Change,
 }
 
+// Fails at the first `iron` that has no reading around it.
 pub fn apply(edit survey: Survey, corrections: [Correction]) {
   for correction in corrections {
     correct_square(edit survey.squares[correction.square], correction)
+  }
+
+  // Only now is it known which readings are iron, and what the others come to.
+  for correction in corrections {
+    if correction.change is :iron { tame(edit survey.squares[correction.square], correction) }
   }
 
   survey.correction_count = corrections.size
@@ -39,3 +47,40 @@ fn correct_line(edit line: Line, places: Span, change: Change) {
     if places.has(place) and edit slot is some(reading) { reading.correct(change) }
   }
 }
+
+fn tame(edit square: Square, area: Correction) {
+  ground = lower_median(values_around(square, area)) else fail Mistake {
+    line_number: area.line_number,
+    message: "there's no reading around this area that isn't iron",
+  }
+
+  for index, edit line in square.lines {
+    if area.lines.has(index) { tame_line(edit line, area.places, ground) }
+  }
+}
+
+fn tame_line(edit line: Line, places: Span, ground: Value) {
+  for place, edit slot in line.readings {
+    if places.has(place) and edit slot is some(reading) and reading.is_marked_iron {
+      reading.remove(:spike, reading.cleaned - ground)
+    }
+  }
+}
+
+// The cleaned values of the readings that touch the area, and aren't marked as iron.
+fn values_around(square: Square, area: Correction) -> List<Value> {
+  var values = List<Value>()
+  for index in area.lines.first - 1..=area.lines.last + 1 {
+    line = square.lines.get(index) else continue
+    for place in area.places.first - 1..=area.places.last + 1 {
+      if area.lines.has(index) and area.places.has(place) { continue }
+      if line.readings.get(place) is some(some(reading)) and not reading.is_marked_iron {
+        values.push(reading.cleaned)
+      }
+    }
+  }
+
+  values
+}
+
+fn lower_median(values: [Value]) -> Value? { values.sorted().get((values.size - 1) / 2) }

@@ -8,6 +8,8 @@ import ./survey_file { Row, parse_amount }
 table Kind | example: Str {
   stripe   | "stripe A1 3 -2.5"
   mismatch | "mismatch A1 10"
+  keep     | "keep A1 4-5 2-3"
+  iron     | "iron A1 4-5 2-3"
 }
 
 // Fails at the first mistake.
@@ -40,9 +42,14 @@ fn parse_row(row: Row, survey: Survey) -> Correction {
       :stripe(parse_amount(row, words[3])),
     )
     :mismatch => (whole(shape.lines), whole(shape.readings), :mismatch(parse_amount(row, words[2])))
+    :keep | :iron => (
+      parse_span(row, words[2], shape.lines, "line"),
+      parse_span(row, words[3], shape.readings, "place"),
+      if kind is :keep { :keep } else { :iron },
+    )
   }
 
-  Correction { square, lines, places, change }
+  Correction { line_number: row.number, square, lines, places, change }
 }
 
 fn whole(count: Count) -> Span { Span { first: 0, last: count - 1 } }

@@ -30,6 +30,9 @@ test "says what's wrong with a correction" {
     ("stripe S1 3-2 0", "the range 3-2 is backwards"),
     ("stripe S1 0 0", "0 is outside the square, whose lines are 1 to 4"),
     ("stripe S1 4-5 0", "4-5 is outside the square, whose lines are 1 to 4"),
+    ("iron S1 4 7-8", "7-8 is outside the square, whose places are 1 to 7"),
+    ("iron S1 4", `expected 4 words, as in "iron A1 4-5 2-3"`),
+    ("keep S1 even 1", `"even" isn't a line or a range of them, such as 4 or 4-5`),
   )
 
   expect mistake_in("# Ours\n\n{line}") == "3: {message}"

@@ -267,7 +267,7 @@ test "the saved table keeps the spec's rules when lines are shifted beside blank
 }
 
 // A line of level ground.
-fn level(value: Int, readings: Size = 10) -> Text { List.filled(readings, "{value}").join(" ") }
+fn level(value: Int) -> Text { List.filled(10, "{value}").join(" ") }
 
 fn level_square(value: Int, lines: Size = 8) -> List<Text> { List.filled(lines, level(value)) }
 
@@ -348,5 +348,47 @@ test "nothing is saved if either file is at fault, and the survey's mistakes com
     expect run_command("clean {survey} --out . --corrections {hand}")
       == CommandResult { exit_code, stderr: "villa: {message}\n" }
     expect read_file("plan.svg") is none and read_file("raw.svg") == "mismatch A 1"
+  })
+}
+
+test "a hearth that was taken for iron is kept by hand" with scenarios {
+  var square = level_square(50, lines: 10)
+  square[3] = "50 50 50 50 50 50 50 400 400 50"
+  square[4] = "50 400 400 50 50 50 50 50 50 50"
+  square[7] = "50 50 400 50 50 50 50 50 50 50"
+  with_tool(() => {
+    expect clean_by_hand([square], "keep A1 4-5 2-3\n") == summary_of(
+      "100 readings in 1 square",
+      ["A1                   0         0               1              0"],
+      "Corrections by hand: 1",
+    )
+  })
+}
+
+test "iron is tamed by hand even if spikes are skipped" with scenarios {
+  var square = level_square(50)
+  square[1] = "50 50 50 50 50 50 90 . 90 50"
+  square[2] = "50 90 90 90 50 50 50 50 50 50"
+  square[6] = "50 50 50 50 50 50 50 50 300 50"
+  with_tool(() => {
+    expect clean_by_hand([square], "iron A1 2-3 2-4\nkeep A1 2 2\n", "--skip spikes") == summary_of(
+      "79 readings in 1 square",
+      ["A1                   0         0               4              0"],
+      "Corrections by hand: 2",
+    )
+  })
+}
+
+test "iron with only blanks around it is refused, and nothing is saved" with scenarios {
+  var square = level_square(50)
+  square[0] = "50 . 50 50 50 50 50 50 50 50"
+  square[1] = "50 50 50 50 50 50 50 50 . ."
+  with_tool(() => {
+    expect clean_by_hand([square], "stripe A1 2 0\niron A1 1 1\n") == CommandResult {
+      exit_code: 1,
+      stderr: "villa: corrections line 2: there's no reading around this area that isn't iron\n",
+    }
+
+    expect read_file("results/plan.svg") is none
   })
 }

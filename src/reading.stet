@@ -7,7 +7,7 @@ pub type Value = Decimal(6)
 pub type Cause = stripe | mismatch | spike
 
 // What a correction by hand sets.
-pub type Change = stripe(Value) | mismatch(Value)
+pub type Change = stripe(Value) | mismatch(Value) | keep | iron
 
 pub type Reading {
   pub readonly original: Value,
@@ -15,6 +15,7 @@ pub type Reading {
   pub readonly stripe: Value = 0,
   pub readonly mismatch: Value = 0,
   pub readonly spike: Value = 0,
+  pub readonly is_marked_iron: Bool = false,  // by hand, and not by the program
 }
   claim @cleaned + @stripe + @mismatch + @spike == @original
 
@@ -57,10 +58,16 @@ pub fn Reading.remove(edit self, cause: Cause, amount: Value) {
   }
 }
 
+// Iron is only marked here, since its spike depends on the readings around it.
 pub fn Reading.correct(edit self, change: Change) {
   match change {
     :stripe(amount) => @remove(:stripe, amount - @stripe)
     :mismatch(amount) => @remove(:mismatch, amount - @mismatch)
+    :keep => {
+      @remove(:spike, -@spike)
+      @is_marked_iron = false
+    }
+    :iron => @is_marked_iron = true
   }
 }
 
