@@ -43,25 +43,30 @@ pub fn undo_unhelpful_shifts(edit square: Square) {
   // If all of the shifts help, they're all kept.
   claim if every_shift_helps(old square) { square == old square }
 
-  while first_unhelpful_shift(square.lines) is some(index) { square.lines[index].shift = 0 }
+  while next_to_undo(square.lines) is some(index) { square.lines[index].shift = 0 }
 }
 
-fn first_unhelpful_shift(lines: [Line]) -> Int? {
+// The top one of the program's shifts that don't help, or else the top one of the user's.
+fn next_to_undo(lines: [Line]) -> Int? {
   claim if result is some(index) {
     0 <= index < lines.size and lines[index].shift != 0 and not shift_helps(lines, index)
   } else {
     every index in 0..lines.size { lines[index].shift == 0 or shift_helps(lines, index) }
   }
 
+  var first_by_hand: Int? = none
   for index, line in lines {
-    if line.shift == 0 { continue }
+    is_by_hand = line.hand_shift is not none
+    if line.shift == 0 or (is_by_hand and first_by_hand is not none) { continue }
     var total: i128 = 0
     if index > 0 { total += improvement(line, lines[index - 1]) }
     if index + 1 < lines.size { total += improvement(line, lines[index + 1]) }
-    if total <= 0 { return index }
+    if total > 0 { continue }
+    if not is_by_hand { return index }
+    first_by_hand = index
   }
 
-  none
+  first_by_hand
 }
 
 fn improvement(line: Line, neighbor: Line) -> i128 {

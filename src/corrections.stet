@@ -1,5 +1,6 @@
 // Corrects a cleaned survey by hand. Each correction replaces just what it names, and nothing is
 // guessed again.
+import ./agreement
 import ./reading { Change, Value }
 import ./survey { Line, Square, Survey }
 import ./survey_file { Mistake }
@@ -12,12 +13,14 @@ fn Span.has(self, index: Int) -> Bool {
   @first <= index <= @last and (not @only_even or index % 2 == 1)
 }
 
+pub type Action = set(Change) | shift(Int)
+
 pub data Correction {
   line_number: Int,  // in the corrections file
   square: Size,      // its index in the survey
   lines: Span,
   places: Span,  // as the readings were entered, before any shift
-  change: Change,
+  action: Action,
 }
 
 // Fails at the first `iron` that has no reading around it.
@@ -28,16 +31,23 @@ pub fn apply(edit survey: Survey, corrections: [Correction]) {
 
   // Only now is it known which readings are iron, and what the others come to.
   for correction in corrections {
-    if correction.change is :iron { tame(edit survey.squares[correction.square], correction) }
+    if correction.action is :set(:iron) { tame(edit survey.squares[correction.square], correction) }
   }
 
+  // Any correction can spoil a shift, so they're all judged again by the final values.
+  for edit square in survey.squares { agreement.undo_unhelpful_shifts(edit square) }
   survey.correction_count = corrections.size
 }
 
 fn correct_square(edit square: Square, correction: Correction) {
   for index, edit line in square.lines {
-    if correction.lines.has(index) {
-      correct_line(edit line, correction.places, correction.change)
+    if not correction.lines.has(index) { continue }
+    match correction.action {
+      :set(change) => correct_line(edit line, correction.places, change)
+      :shift(cells) => {
+        line.shift = cells
+        line.hand_shift = cells
+      }
     }
   }
 }

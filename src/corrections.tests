@@ -61,3 +61,35 @@ test "the first iron with nothing around it is a mistake, unless there's another
   expect corrected(survey, "iron S1 1 1-5\nkeep S1 1 1-5") fails Mistake { line_number: 1, .. }
   expect corrected(survey, "iron S1 1 5\niron S1 1 6") fails Mistake { line_number: 2, .. }
 }
+
+// The shifts that are left, if the program's own were `guessed`.
+fn shifts_after(lines: [Text], guessed: [Int], text: Str) -> List<Int> {
+  var survey = sketch(lines)
+  for index, edit line in survey.squares[0].lines { line.shift = guessed[index] }
+  corrected(survey, text).squares[0].lines.map(line => line.shift)
+}
+
+const on_time = "0 0 9 0 0 0"
+const late = "0 0 0 9 0 0"
+
+test "the program's shifts are put back before ours, and otherwise the top one first" {
+  // Either shift lines the wall up, but together they pass each other.
+  expect shifts_after([on_time, late], [0, -1], "shift S1 1 1") == [1, 0]
+  expect shifts_after([on_time, late], [1, 0], "shift S1 2 -1") == [0, -1]
+  expect shifts_after([on_time, late], [0, -1], "shift S1 2 -1\nshift S1 1 1") == [0, -1]
+}
+
+test "shifts that only help together are kept" {
+  lines: List<Text> = [on_time, late, late, on_time]
+  expect shifts_after(lines, [0, 0, 0, 0], "shift S1 2 -1") == [0, 0, 0, 0]
+  expect shifts_after(lines, [0, 0, 0, 0], "shift S1 2 -1\nshift S1 3 -1") == [0, -1, -1, 0]
+}
+
+test "a shift of ours that doesn't help goes back to 0, and not to an earlier one" {
+  expect shifts_after([on_time, late], [0, -1], "shift S1 2 -1\nshift S1 2 1") == [0, 0]
+}
+
+test "the program's shift is put back if it only lined up what we then tame" {
+  expect shifts_after([on_time, late], [0, -1], "iron S1 2 4") == [0, 0]
+  expect shifts_after([on_time, late], [0, -1], "iron S1 2 3") == [0, -1]
+}

@@ -1,6 +1,5 @@
 // Reads a file of corrections, which has one to a line. README.md describes it.
-import ./corrections { Correction, Span }
-import ./reading { Change }
+import ./corrections { Action, Correction, Span }
 import ./survey { Count, Shape, Survey }
 import ./survey_file { Row, parse_amount }
 
@@ -8,6 +7,7 @@ import ./survey_file { Row, parse_amount }
 table Kind | example: Str {
   stripe   | "stripe A1 3 -2.5"
   mismatch | "mismatch A1 10"
+  shift    | "shift A1 4 -2"
   keep     | "keep A1 4-5 2-3"
   iron     | "iron A1 4-5 2-3"
 }
@@ -35,21 +35,21 @@ fn parse_row(row: Row, survey: Survey) -> Correction {
   square = survey.squares.find_where(square => square.name == words[1])
     else fail row.mistake("square {words[1]} isn't in the layout")
   shape = survey.shape
-  (lines, places, change): (Span, Span, Change) = match kind {
-    :stripe => (
-      parse_lines(row, words[2], shape),
-      whole(shape.readings),
-      :stripe(parse_amount(row, words[3])),
-    )
-    :mismatch => (whole(shape.lines), whole(shape.readings), :mismatch(parse_amount(row, words[2])))
+  all_places = whole(shape.readings)
+  (lines, places, action): (Span, Span, Action) = match kind {
+    :stripe =>
+      (parse_lines(row, words[2], shape), all_places, :set(:stripe(parse_amount(row, words[3]))))
+    :mismatch => (whole(shape.lines), all_places, :set(:mismatch(parse_amount(row, words[2]))))
+    :shift =>
+      (parse_lines(row, words[2], shape), all_places, :shift(parse_shift(row, words[3], shape)))
     :keep | :iron => (
       parse_span(row, words[2], shape.lines, "line"),
       parse_span(row, words[3], shape.readings, "place"),
-      if kind is :keep { :keep } else { :iron },
+      :set(if kind is :keep { :keep } else { :iron }),
     )
   }
 
-  Correction { line_number: row.number, square, lines, places, change }
+  Correction { line_number: row.number, square, lines, places, action }
 }
 
 fn whole(count: Count) -> Span { Span { first: 0, last: count - 1 } }
@@ -69,4 +69,10 @@ fn parse_span(row: Row, word: Str, count: Count, noun: Str) -> Span {
   }
 
   Span { first: first - 1, last: last - 1 }
+}
+
+fn parse_shift(row: Row, word: Str, shape: Shape) -> Int {
+  limit = shape.readings / 3
+  if word.to_int() is some(cells) and -limit <= cells <= limit { return cells }
+  fail row.mistake("\"{word}\" isn't a whole number from {-limit} to {limit} (a third of a line)")
 }

@@ -12,9 +12,9 @@ fn mistake_in(contents: [u8]) -> Text {
 
 test "reads each correction, among empty lines and comments" {
   text = "\u{feff}# Ours\r\n\r\n stripe\tS2  2-3 -0.000001\r\n  # stripe\nmismatch S1 +1e6"
-  expect parse(text, site()).map(own => (own.square, own.lines, own.places, own.change)) == [
-    (1, Span { first: 1, last: 2 }, Span { first: 0, last: 6 }, :stripe(-0.000_001)),
-    (0, Span { first: 0, last: 3 }, Span { first: 0, last: 6 }, :mismatch(1_000_000)),
+  expect parse(text, site()).map(own => (own.square, own.lines, own.places, own.action)) == [
+    (1, Span { first: 1, last: 2 }, Span { first: 0, last: 6 }, :set(:stripe(-0.000_001))),
+    (0, Span { first: 0, last: 3 }, Span { first: 0, last: 6 }, :set(:mismatch(1_000_000))),
   ]
 }
 
@@ -48,6 +48,13 @@ test "refuses lines that aren't a number or a range" {
   word = each("odd", "-1", "1-", "-", "1-2-3", "1--2", "1.0", "1,2", "99999999999999999999")
   expect mistake_in("stripe S1 {word} 0")
     == "1: \"{word}\" isn't a line or a range of them, such as 4 or 4-5"
+}
+
+test "a shift is a whole number, up to a third of a line" {
+  expect mistake_in("shift S1 even -2\nshift S1 1-3 +2") == "none"
+  word = each("3", "-3", "1.5", "left", "-9223372036854775808")
+  expect mistake_in("shift S1 1 {word}")
+    == "1: \"{word}\" isn't a whole number from -2 to 2 (a third of a line)"
 }
 
 test "reports the first mistake, even if a later line isn't UTF-8" {

@@ -392,3 +392,49 @@ test "iron with only blanks around it is refused, and nothing is saved" with sce
     expect read_file("results/plan.svg") is none
   })
 }
+
+// Lines 2 and 6 are two readings out of step.
+fn staggered_square() -> List<Text> {
+  wall_starts = [5, 6, 5, 8, 5, 6, 5, 8]
+  wall_starts.map(start => "{"50 ".repeat(start)}70 70{" 50".repeat(13 - start)}")
+}
+
+test "a line is held still by hand" with scenarios {
+  with_tool(() => {
+    expect clean_by_hand([staggered_square()], "shift A1 2 0\n")
+      == summary_of(
+        "120 readings in 1 square",
+        ["A1                   0         0               0              1"],
+        """
+          Shifted off the surveyed ground, and only listed in readings.csv: 2 readings
+
+          Corrections by hand: 1
+          """,
+      )
+  })
+}
+
+test "our shifts may pass --max-shift, and those that don't help are listed" with scenarios {
+  with_tool(() => {
+    expect clean_by_hand([staggered_square()], "shift A1 even -2\n", "--max-shift 0")
+      == summary_of(
+        "120 readings in 1 square",
+        ["A1                   0         0               0              2"],
+        """
+          Shifted off the surveyed ground, and only listed in readings.csv: 4 readings
+
+          Corrections by hand: 1
+          Lines of A1 put back, since shifting didn't help: 4, 8
+          """,
+      )
+  })
+}
+
+test "a shift of over a third of a line is reported before a later mistake" with scenarios {
+  hand = "# Ten readings, so three at most.\nshift A1 2 3\nshift A2 2 -4\nstripe B9 1 0\n"
+  with_tool(() => {
+    result = clean_by_hand([level_square(50), level_square(50)], hand)
+    expect result.exit_code == 1 and result.stdout == ""
+    expect result.stderr.starts_with("villa: corrections line 3: \"-4\" isn't a whole number")
+  })
+}

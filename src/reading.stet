@@ -6,7 +6,7 @@ pub type Value = Decimal(6)
 // Why an amount was removed.
 pub type Cause = stripe | mismatch | spike
 
-// What a correction by hand sets.
+// What a correction by hand sets in a reading.
 pub type Change = stripe(Value) | mismatch(Value) | keep | iron
 
 pub type Reading {

@@ -22,9 +22,22 @@ pub fn write(survey: Survey) -> Text {
     text.add("{hidden.with_noun("reading", "readings")}\n")
   }
 
-  if survey.correction_count is some(count) { text.add("\nCorrections by hand: {count}\n") }
+  if survey.correction_count is some(count) {
+    text.add("\nCorrections by hand: {count}\n")
+    for square in survey.squares { text.add(put_back_note(square)) }
+  }
 
   text
+}
+
+fn put_back_note(square: Square) -> Text {
+  var numbers = List<Text>()
+  for index, line in square.lines {
+    if line.was_put_back() { numbers.push("{index + 1}") }
+  }
+
+  if numbers.is_empty() { return "" }
+  "Lines of {square.name} put back, since shifting didn't help: {numbers.join(", ")}\n"
 }
 
 fn row(square: Square) -> List<Text> {

@@ -16,7 +16,10 @@ pub data Shape {
 pub data Line {
   readings: List<Reading?>,  // as they were entered, with none for unsurveyed ground
   shift: Int = 0,            // how many cells they have all been moved to the right
+  hand_shift: Int? = none,   // the shift that a correction asked for, whether or not it helped
 }
+
+pub fn Line.was_put_back(self) -> Bool { @hand_shift is some(asked) and asked != @shift }
 
 // The reading that lies at this position once the line has been shifted.
 pub fn Line.at(self, position: Int) -> Reading? {
