@@ -438,3 +438,23 @@ test "a shift of over a third of a line is reported before a later mistake" with
     expect result.stderr.starts_with("villa: corrections line 3: \"-4\" isn't a whole number")
   })
 }
+
+test "the table marks what a correction covers, but not a shift that was put back" with scenarios {
+  (hand, marks): (Text, Text) = each(
+    ("# None yet", "no no no no no"),
+    ("mismatch A1 0", "yes yes yes yes yes"),
+    ("stripe A1 1 0", "yes yes yes no no"),
+    ("keep A1 1-2 3", "no no yes yes no"),
+    ("iron A1 1-2 1", "yes no no no no"),
+    ("shift A1 2 0", "no no no yes yes"),
+    ("shift A1 2 -1", "no no no yes yes"),
+    ("shift A1 1 0\nshift A1 1 -1", "no no no no no"),
+    ("shift A1 1 -1\nkeep A1 1 2", "no yes no no no"),
+  )
+
+  with_tool(() => {
+    expect clean_by_hand([["0 9 0", "9 5 ."]], hand, "--skip stripes").exit_code == 0
+    csv = read_file("results/readings.csv") else panic("the table was saved")
+    expect csv.lines().map(row => row.split(',').list()[13]).join(" ") == "by_hand {marks}"
+  })
+}

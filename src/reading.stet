@@ -15,7 +15,10 @@ pub type Reading {
   pub readonly stripe: Value = 0,
   pub readonly mismatch: Value = 0,
   pub readonly spike: Value = 0,
-  pub readonly is_marked_iron: Bool = false,  // by hand, and not by the program
+
+  // Only a correction by hand sets these.
+  pub readonly is_corrected: Bool = false,
+  pub readonly is_marked_iron: Bool = false,
 }
   claim @cleaned + @stripe + @mismatch + @spike == @original
 
@@ -60,6 +63,7 @@ pub fn Reading.remove(edit self, cause: Cause, amount: Value) {
 
 // Iron is only marked here, since its spike depends on the readings around it.
 pub fn Reading.correct(edit self, change: Change) {
+  @is_corrected = true
   match change {
     :stripe(amount) => @remove(:stripe, amount - @stripe)
     :mismatch(amount) => @remove(:mismatch, amount - @mismatch)

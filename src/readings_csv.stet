@@ -8,7 +8,8 @@ const heading = "square,line,reading,x,y,shift,drawn,original,cleaned,removed,st
 // No cell needs quotes, since a square's name is only letters, digits, - and _.
 pub fn write(survey: Survey) -> Text {
   shape = survey.shape
-  var csv = "{heading}\n"
+  has_by_hand = survey.correction_count is not none
+  var csv = if has_by_hand { "{heading},by_hand\n" } else { "{heading}\n" }
   for square in survey.squares {
     for index, line in square.lines {
       y = meters(square.row, index, shape.lines, shape.side)
@@ -19,7 +20,12 @@ pub fn write(survey: Survey) -> Text {
         x = meters(square.column, position, shape.readings, shape.side)
         drawn = if line.at(position) is none { "no" } else { "yes" }
         csv.add("{square.name},{index + 1},{step + 1},{x},{y},{line.shift},{drawn},")
-        csv.add("{amounts(reading)}\n")
+        csv.add(amounts(reading))
+        if has_by_hand {
+          csv.add(if line.is_by_hand(reading) { ",yes" } else { ",no" })
+        }
+
+        csv.add("\n")
       }
     }
   }

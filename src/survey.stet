@@ -21,6 +21,11 @@ pub data Line {
 
 pub fn Line.was_put_back(self) -> Bool { @hand_shift is some(asked) and asked != @shift }
 
+// Whether a correction covers this reading of the line, other than a shift that was put back.
+pub fn Line.is_by_hand(self, reading: Reading) -> Bool {
+  reading.is_corrected or @hand_shift == @shift
+}
+
 // The reading that lies at this position once the line has been shifted.
 pub fn Line.at(self, position: Int) -> Reading? {
   claim if not was_surveyed(self, position) { result is none }
