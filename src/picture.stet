@@ -1,5 +1,6 @@
 // Draws a survey as an SVG picture, with a title, a key, a scale bar and a north arrow.
 import markup
+import ./borders
 import ./margins
 import ./shading { Cell, Layer, Scale, barley, darkest, gap_color }
 import ./survey { Line, Shape, Square, Survey }
@@ -11,6 +12,8 @@ const header_height = 96.0
 const footer_height = 104.0
 const longest_side = page_width - 2.0 * margin
 
+const hand_color = "#007a33"
+
 pub table View | layer: Layer | caption: Str {
   plan         | :cleaned     | "Cleaned plan"
   removed      | :removed     | "Everything that was removed"
@@ -19,6 +22,8 @@ pub table View | layer: Layer | caption: Str {
 }
 
 pub fn draw(survey: Survey, view: View) -> Text {
+  is_by_hand = survey.squares.any(square => square.has_readings_by_hand())
+  caption = view.caption + if view is :plan and is_by_hand { ", corrected by hand" } else { "" }
   scale = Scale.fit(survey, view.layer)
   side = longest_side / F64(max(survey.columns, survey.rows))
   width = side * F64(survey.columns)
@@ -26,30 +31,30 @@ pub fn draw(survey: Survey, view: View) -> Text {
   page_height = pixels(header_height + height + footer_height)
   squares = survey.squares.map(square => draw_square(square, survey.shape, side, scale))
   notes = match view {
-    :raw | :removed => annotations(survey, side) + [margin_numbers(survey, side)]
+    :raw | :removed => annotations(survey, side)
     :plan | :truth => []
   }
 
   page: Html = """
     <svg xmlns="http://www.w3.org/2000/svg" width="{pixels(page_width)}" height="{page_height}"
       viewBox="0 0 {pixels(page_width)} {page_height}" font-family="Georgia, serif" font-size="14">
-    <title>{survey.title}: {view.caption}</title>
+    <title>{survey.title}: {caption}</title>
     <pattern id="barley" width="8" height="8" patternUnits="userSpaceOnUse">
       <rect width="8" height="8" fill="{barley.hex()}"/>
       <path d="M-1 1l2-2M0 8l8-8M7 9l2-2" stroke="#c9a94e"/>
     </pattern>
     <rect width="100%" height="100%" fill="#fffdf7"/>
     <text x="{pixels(margin)}" y="50" font-size="28">{survey.title}</text>
-    <text x="{pixels(margin)}" y="76" font-size="16" fill="#555">{view.caption}</text>
+    <text x="{pixels(margin)}" y="76" font-size="16" fill="#555">{caption}</text>
     <g transform="translate({pixels(page_width - margin - 20.0)} 50)">{north_arrow(survey.bearing)}</g>
     <g transform="translate({pixels((page_width - width) / 2.0)} {pixels(header_height)})">
     <rect width="{pixels(width)}" height="{pixels(height)}" fill="url(#barley)"/>
-    {squares}{notes}
-    <rect width="{pixels(width)}" height="{pixels(height)}" fill="none" stroke="#333"/>
+    {squares}
+    <rect width="{pixels(width)}" height="{pixels(height)}" fill="none" stroke="#333"/>{notes}
     </g>
     <g transform="translate({pixels(margin)} {pixels(header_height + height + 24.0)})">
     {shade_key(scale, survey.unit)}
-    <g transform="translate(340 0)">{symbol_key(survey, view)}</g>
+    <g transform="translate(340 0)">{symbol_key(survey, view, is_by_hand)}</g>
     <g transform="translate({pixels(longest_side)} 0)">{scale_bar(side / survey.shape.side)}</g>
     </g>
     </svg>
@@ -93,24 +98,63 @@ fn draw_square(square: Square, shape: Shape, side: F64, scale: Scale) -> Html {
     """
 }
 
-// Outlines and names the squares, and marks each line that was shifted.
+// What's drawn over the readings. No square's edge may hide an outline, nor an outline a name.
 fn annotations(survey: Survey, side: F64) -> List<Html> {
-  survey.squares.map(square => {
-    var arrows = List<Html>()
-    for index, line in square.lines {
-      if line.shift != 0 { arrows.push(shift_arrow(line, index, survey.shape, side)) }
-    }
-
-    size = min(16.0, side / 5.0)
+  edge: Html = """
+    <rect width="{pixels(side)}" height="{pixels(side)}" fill="none" stroke="#333" stroke-width="0.5"/>
     """
-      <g transform="translate({pixels(side * F64(square.column))} {pixels(side * F64(square.row))})">
-      <rect width="{pixels(side)}" height="{pixels(side)}" fill="none" stroke="#333" stroke-width="0.5"/>
-      {arrows}
-      <text x="{pixels(side / 2.0)}" y="{pixels(size * 1.2)}" font-size="{pixels(size)}"
-        text-anchor="middle" stroke="#fff" stroke-width="3" paint-order="stroke">{square.name}</text>
-      </g>
-      """
-  })
+
+  edges = survey.squares.map(square => over_square(square, side, edge))
+  marks = survey.squares.map(
+    square => over_square(square, side, square_marks(square, survey.shape, side))
+  )
+  edges + marks + [margin_numbers(survey, side)]
+}
+
+fn over_square(square: Square, side: F64, drawing: Html) -> Html {
+  """
+    <g transform="translate({pixels(side * F64(square.column))} {pixels(side * F64(square.row))})">
+    {drawing}
+    </g>
+    """
+}
+
+// Outlines what was corrected by hand, marks each line that was shifted, and names the square.
+fn square_marks(square: Square, shape: Shape, side: F64) -> Html {
+  var arrows = List<Html>()
+  for index, line in square.lines {
+    if line.shift != 0 { arrows.push(shift_arrow(line, index, shape, side)) }
+  }
+
+  size = min(16.0, side / 5.0)
+  """
+    {hand_outline(square, shape, side)}{arrows}
+    <text x="{pixels(side / 2.0)}" y="{pixels(size * 1.2)}" font-size="{pixels(size)}"
+      text-anchor="middle" stroke="#fff" stroke-width="3" paint-order="stroke">{square.name}</text>
+    """
+}
+
+// Goes around the readings where they're drawn, so it leaves out gaps and unsurveyed ground.
+fn hand_outline(square: Square, shape: Shape, side: F64) -> Html {
+  if not square.has_readings_by_hand() { return "" }
+  by_hand = square.lines.map(line => List.filled_by(shape.readings, position => {
+    line.at(position) is some(reading) and line.is_by_hand(reading)
+  }))
+
+  (width, height) = (side / F64(shape.readings), side / F64(shape.lines))
+  var path = ""
+  for stretch in borders.around(by_hand) {
+    for (command, (x, y)) in [("M", stretch.from), ("L", stretch.to)] {
+      path.add("{command}{pixels(width * F64(x))} {pixels(height * F64(y))}")
+    }
+  }
+
+  // Any thicker, and it could hide a single blank among the readings.
+  thickness = pixels(min(min(width, height) / 2.0, 3.0))
+  """
+    <path class="by-hand" d="{path}"
+      fill="none" stroke="{hand_color}" stroke-width="{thickness}" stroke-linecap="square"/>
+    """
 }
 
 // Numbers places along the top and lines down the left, as a correction counts them.
@@ -193,7 +237,7 @@ fn key_label(value: F64, decimals: Size) -> Text {
   if text.to_float() == 0.0 { "0" } else { text }
 }
 
-fn symbol_key(survey: Survey, view: View) -> List<Html> {
+fn symbol_key(survey: Survey, view: View, is_by_hand: Bool) -> List<Html> {
   var entries: List<Html> = [swatch(0, "url(#barley)", "not surveyed")]
   if survey.squares.any(square => square.lines.any(line => line.shift != 0)) {
     entries.push(swatch(22, gap_color.hex(), "gap left by a shifted line"))
@@ -202,6 +246,13 @@ fn symbol_key(survey: Survey, view: View) -> List<Html> {
         "{arrowhead(5.0, 51.0, 10.0)}<text x=\"30\" y=\"56\">the way that it was shifted</text>"
       )
     }
+  }
+
+  if view is :removed and is_by_hand {
+    entries.push("""
+      <rect x="170" width="22" height="14" fill="none" stroke="{hand_color}" stroke-width="2"/>
+      <text x="200" y="12">corrected by hand</text>
+      """)
   }
 
   entries

@@ -1,3 +1,5 @@
+import ./corrections
+import ./corrections_file
 import ./reading { Reading, Value }
 import ./survey { Line }
 import ./survey_file
@@ -107,4 +109,66 @@ test "only the raw and removed pictures name and edge the squares, and number th
   )
 
   expect svg.contains(part) == (view is :raw | :removed)
+}
+
+// Reads the outline back from a picture of the small survey, whose cells are 160 by 240 pixels.
+// Returns the middle of each cell's side that it runs along, in half cells.
+fn outlined_sides(svg: Str) -> List<(Int, Int)> {
+  path = svg.lines().first_where(line => line.starts_with(`<path class="by-hand"`)) else return []
+  numbers = path.split('"').list()[3].split_in(ascii_set("ML ")).filter_map(word => word.to_int())
+  var sides = List<(Int, Int)>()
+  for stretch in numbers.chunks(4) {
+    [left, top, right, bottom] = stretch else panic("a stretch has two ends")
+    for x in left / 160..right / 160 { sides.push((2 * x + 1, top / 120)) }
+    for y in top / 240..bottom / 240 { sides.push((left / 80, 2 * y + 1)) }
+  }
+
+  sides.sorted()
+}
+
+type Entry = blank | guessed | corrected
+
+test "outlines just the readings that were corrected by hand, where they're drawn" (
+  lines: [([Entry; 3], Shift); 2],
+) {
+  var survey = survey_file.parse(small_survey), sides = List<(Int, Int)>()
+  for y, (entries, shift) in lines {
+    edit line = survey.squares[0].lines[y]
+    line.shift = shift
+    for x, entry in entries {
+      var reading = Reading(1)
+      if entry is :corrected { reading.correct(:keep) }
+      line.readings[x] = if entry is :blank { none } else { reading }
+      if entry is not :blank and entries.get(x - shift) == :corrected {
+        for (dx, dy) in [(1, 0), (0, 1), (2, 1), (1, 2)] { sides.push((2 * x + dx, 2 * y + dy)) }
+      }
+    }
+  }
+
+  unshared = sides.filter(side => sides.count(other => other == side) == 1)
+  expect outlined_sides(draw(survey, :removed)) == unshared.sorted()
+  expect outlined_sides(draw(survey, :plan)).is_empty()
+}
+
+test "the plan's caption and the outline's key appear only if a reading is by hand" {
+  (hand, is_shown): (Text, Bool) = each(
+    ("keep A 1 1", true),
+    ("shift A 1 0", true),
+    ("", false),
+    ("keep A 2 2", false),
+    ("shift A 1 1", false),
+  )
+  var survey = survey_file.parse(small_survey)
+  written = corrections_file.parse(hand, survey)
+  corrections.apply(edit survey, written)
+  expect draw(survey, :plan).contains(">Cleaned plan, corrected by hand</text>") == is_shown
+  expect draw(survey, :removed).contains(">corrected by hand</text>") == is_shown
+  expect outlined_sides(draw(survey, :removed)).is_empty() != is_shown
+}
+
+test "the outline leaves half of a narrow blank showing" {
+  line = "{"1 ".repeat(240)}.{" 1".repeat(239)}"  // so each cell is 2 pixels wide
+  var survey = survey_file.parse("side 2\nlines 1\nreadings 480\nlayout\nA\nsquare A\n{line}")
+  survey.squares[0].lines[0].hand_shift = 0
+  expect draw(survey, :removed).contains("stroke=\"{hand_color}\" stroke-width=\"1\"")
 }

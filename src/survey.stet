@@ -81,6 +81,10 @@ pub fn Square.readings(self) -> List<Reading> {
   @lines.flat_map(line => line.readings.filter_map(reading => reading))
 }
 
+pub fn Square.has_readings_by_hand(self) -> Bool {
+  @lines.any(line => line.readings.any(slot => slot is some(reading) and line.is_by_hand(reading)))
+}
+
 pub fn Survey.readings(self) -> List<Reading> { @squares.flat_map(square => square.readings()) }
 
 // The index of the square at each column and row that has one.
