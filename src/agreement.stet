@@ -46,7 +46,12 @@ pub fn undo_unhelpful_shifts(edit square: Square) {
   while next_to_undo(square.lines) is some(index) { square.lines[index].shift = 0 }
 }
 
-// The top one of the program's shifts that don't help, or else the top one of the user's.
+// The program's shifts are put back before the user's, and otherwise the top one first.
+spec fn goes_before(lines: [Line], one: Int, other: Int) -> Bool {
+  is_guessed = lines[one].hand_shift is none
+  if is_guessed == (lines[other].hand_shift is none) { one < other } else { is_guessed }
+}
+
 fn next_to_undo(lines: [Line]) -> Int? {
   claim if result is some(index) {
     0 <= index < lines.size and lines[index].shift != 0 and not shift_helps(lines, index)
@@ -54,19 +59,26 @@ fn next_to_undo(lines: [Line]) -> Int? {
     every index in 0..lines.size { lines[index].shift == 0 or shift_helps(lines, index) }
   }
 
-  var first_by_hand: Int? = none
+  // Every shift that's due to be put back before this one helps.
+  claim if result is some(index) {
+    every other in 0..lines.size {
+      if goes_before(lines, other, index) { lines[other].shift == 0 or shift_helps(lines, other) }
+    }
+  }
+
+  first_unhelpful_shift(lines, by_hand: false) else first_unhelpful_shift(lines, by_hand: true)
+}
+
+fn first_unhelpful_shift(lines: [Line], by_hand: Bool) -> Int? {
   for index, line in lines {
-    is_by_hand = line.hand_shift is not none
-    if line.shift == 0 or (is_by_hand and first_by_hand is not none) { continue }
+    if line.shift == 0 or (line.hand_shift is not none) != by_hand { continue }
     var total: i128 = 0
     if index > 0 { total += improvement(line, lines[index - 1]) }
     if index + 1 < lines.size { total += improvement(line, lines[index + 1]) }
-    if total > 0 { continue }
-    if not is_by_hand { return index }
-    first_by_hand = index
+    if total <= 0 { return index }
   }
 
-  first_by_hand
+  none
 }
 
 fn improvement(line: Line, neighbor: Line) -> i128 {

@@ -12,8 +12,21 @@ table Kind | example: Str {
   iron     | "iron A1 4-5 2-3"
 }
 
+// Whether it lies inside one of the survey's squares, and moves no line by over a third of its
+// length.
+spec fn fits(correction: Correction, survey: Survey) -> Bool {
+  correction.square < survey.squares.size
+    and correction.lines.first <= correction.lines.last < survey.shape.lines
+    and correction.places.first <= correction.places.last < survey.shape.readings
+    and if correction.action is :shift(cells) { 3 * cells.abs() <= survey.shape.readings }
+}
+
 // Fails at the first mistake.
 pub fn parse(contents: [u8], survey: Survey) -> List<Correction> {
+  claim if succeeds {
+    every correction in result { fits(correction, survey) }
+  }
+
   var corrections = List<Correction>()
   for index, bytes in contents.split('\n').list() {
     row = survey_file.significant_row(index + 1, bytes) else continue

@@ -46,12 +46,19 @@ data Results { summary: Text, outputs: List<Output> }
 fn Output.path_in(self, folder: Path) -> Path { "{folder}/{@name}" }
 
 fn clean_file(path: Path, corrections_path: Path?, options: cleaning.Options, folder: Path) {
-  // Nothing is saved to a place until it's been found not to be the survey file.
+  // Nothing is saved to a place until it's been found not to be either of the user's files.
   claim before io.save(target, _, _) { io.is_same_file(path, target) returned false }
+  claim before io.save(target, _, _) {
+    if corrections_path is some(file) { io.is_same_file(file, target) returned false }
+  }
+
   claim never uses files except [files.read, io.make_folders, io.save]
 
-  // A survey with a mistake in it gives no results.
+  // A mistake in either file gives no results.
   claim before io.save(_, _, _) { survey_file.parse returned _ }
+  claim before io.save(_, _, _) {
+    corrections_path is none or (corrections_file.parse returned _ and corrections.apply returned _)
+  }
 
   // What's cleaned is the survey that was read, with the options that were given.
   claim before cleaning.clean(entered, used) {
