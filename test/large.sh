@@ -39,3 +39,30 @@ awk -F, 'NR > 1 {
 echo '960000 0 0 0' | diff - counts
 
 for picture in plan removed raw; do tail -n 1 "results/$picture.svg" | grep -qF '</svg>'; done
+
+# Corrects every square and line by hand. Only the even lines' shifts help.
+awk 'BEGIN {
+  for (square = 0; square < 300; square++) {
+    print "mismatch S" square, 0.5
+    print "shift S" square, "even", -2
+    print "shift S" square, 5, 7
+    for (line = 1; line <= 40; line++) {
+      print "stripe S" square, line, (line % 2 ? 0 : 20)
+      print "iron S" square, line, "3-5"
+      print "keep S" square, line, 5
+    }
+  }
+}' > hand.txt
+
+"$PROGRAM" clean field.txt --out corrected --corrections hand.txt > out
+grep -qF 'Corrections by hand: 36900' out
+test "$(grep -c "put back, since shifting didn't help: 5$" out)" = 300
+
+awk -F, 'NR > 1 {
+  if ($14 == "yes") by_hand++
+  if (sprintf("%.1f", $9 + $10) != sprintf("%.1f", $8)) unbalanced++
+  if ($6 != ($2 % 2 ? 0 : -2) || $11 != ($2 % 2 ? 0 : 20) || $12 != 0.5) not_as_asked++
+} END {
+  print by_hand + 0, unbalanced + 0, not_as_asked + 0
+}' corrected/readings.csv > counts
+echo '960000 0 0' | diff - counts

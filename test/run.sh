@@ -49,6 +49,21 @@ ln -s field.txt linked/raw.svg
 expect_exit 2 "$PROGRAM" clean linked/field.txt --out linked
 cmp field.txt linked/field.txt
 
+# So is the corrections file.
+echo 'mismatch A 1' > hand.txt
+for name in plan.svg removed.svg raw.svg readings.csv; do
+  mkdir "hand-$name"
+  cp hand.txt "hand-$name/$name"
+  ln -s "hand-$name/$name" "link-$name"
+  expect_exit 2 "$PROGRAM" clean field.txt --out "hand-$name" --corrections "link-$name"
+  expect_text err "$name would overwrite the corrections file"
+  cmp hand.txt "hand-$name/$name"
+  test "$(ls "hand-$name")" = "$name"
+done
+
+expect_exit 2 "$PROGRAM" clean field.txt --out unsaved --corrections linked
+test ! -e unsaved
+
 expect_exit 2 "$PROGRAM" clean missing --out results
 expect_text err 'no such file or folder'
 
