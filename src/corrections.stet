@@ -28,6 +28,14 @@ pub data Correction {
 // Fails at the first `iron` that has no reading around it.
 pub fn apply(edit survey: Survey, corrections: [Correction]) {
   claim same_entries(survey, old survey)
+  claim if succeeds {
+    identical(survey, Survey {
+      ..old survey,
+      squares: survey.squares,
+      correction_count: corrections.size,
+    })
+  }
+
   claim if succeeds { amounts_obey(survey, old survey, corrections) }
   claim if succeeds { shifts_obey(survey, old survey, corrections) }
   claim if succeeds {
