@@ -1,9 +1,9 @@
 # Notes
 
 ## Open questions
-- Should an `iron` with no reading around it be let off when it has nothing left to tame? That's so
-  for `iron A1 4 4` followed by `iron A1 3-5 3-5`. The ticket makes no exception, so for now the
-  first is reported as a mistake, and has to be deleted.
+- Should the holes that close up in smooth.svg include ground that wasn't surveyed? Rule 4 says that
+  it's blank in every picture, so for now only the green gaps close, and even a single `.` stays
+  hatched in all four quarters.
 
 ## Rules that must always hold
 1. A reading's cleaned value plus its removed value is exactly the number that we entered, wherever
@@ -25,6 +25,9 @@
 9. An empty cell between commas never moves a reading or a square out of its place.
 10. A correction by hand changes only what it names, except that a shift that no longer helps is put
     back. Nothing is guessed again. Rules 5 and 8 are about the guesses, which we may overrule.
+11. Smoothing changes no other picture, and nothing in the table of readings.
+12. No quarter of a cell in smooth.svg is darker than the darkest reading that it's taken from, or
+    paler than the palest.
 
 ## Other rules
 - The cleaned plan keeps the site's usual level, and isn't moved to zero.
@@ -62,7 +65,7 @@
   crosses nothing gives no sign of being out of step, so it usually stays where it was entered.
 - A reading that a shift carries past its square's edge, or onto unsurveyed ground, stays in the
   table of readings at its new position, but isn't drawn. The ground that it left is shown as a gap,
-  and no value is made up for it.
+  and no reading is made up for it. Only smooth.svg shades it, from the readings that it touches.
 - A line's agreement with its neighbors is judged by the sum of the absolute differences between its
   cleaned values and those of the lines on either side, in the same square. The shifted and the
   unshifted line are compared over the same ground.
@@ -75,9 +78,11 @@
   Below a layout that has `A1`, the line `squareA1` is a mistyped heading, and not another name.
 - A run replaces the files of the same names in its folder, including practice.txt, and leaves the
   rest. Each file is saved whole, but a run that's cut off can leave some old and some new.
+  A run without `--smooth` leaves an earlier smooth.svg as it was.
 - The readings around an `iron` are all outside its area, so one inside it that a later `keep` frees
   isn't among them. They're taken where they were entered, after every `stripe`, `mismatch` and `keep`
   in the file. One that only the program tamed counts, at its tamed value.
+- An `iron` with no reading around it is a mistake, even if later corrections cover all of it.
 - A shift in a correction is a whole number with no point. Lines and places are plain digits.
 - Only a line's last `shift` counts. If that's put back, the line goes to 0 and not to an earlier
   shift or the program's, and an earlier `shift` doesn't make it `by_hand`.
@@ -88,3 +93,5 @@
   either is reported before a result that would overwrite one.
 - The numbers along a picture's top and left start again in each square, and count places on the
   ground. So a shifted reading's own place is the one that it has in raw.svg.
+- A quarter's mean is of the readings themselves, even those beyond the ends of the scale, and isn't
+  rounded to their decimals. A gap that has been shaded lends nothing to the quarters around it.
