@@ -1,0 +1,53 @@
+// Splits each of the plan's cells into quarters, and blends each quarter with the cells it touches.
+import ./reading { Value }
+import ./survey { Square, Survey }
+
+// The cleaned readings that the plan draws in a quarter's four cells.
+data Sources { own: Value?, beside: Value?, above_or_below: Value?, corner: Value? }
+
+// An exact fraction, since a mean can lie between readings that differ only in their last decimal.
+data Mean { total: Value, weight: Int }
+
+fn Sources.mean(self) -> Mean? {
+  var total: Value = 0, weight = 0
+  for (source, share) in [(@own, 9), (@beside, 3), (@above_or_below, 3), (@corner, 1)] {
+    value = source else continue
+    total += value * share
+    weight += share
+  }
+
+  if weight > 0 { Mean { total, weight } } else { none }
+}
+
+// Divides by the weight while the total is still a whole number of millionths. In the other order,
+// rounding could take the mean of equal readings just past them, and into the next shade.
+fn Mean.value(self) -> F64 { F64(@total.units) / F64(@weight) / 1e6 }
+
+// A survey whose cells can be looked up across the squares' edges.
+pub type Plan { survey: read Survey, places: Map<(Int, Int), Int> }
+
+pub fn Plan.new(survey: Survey) -> Plan { Plan { survey, places: survey.places() } }
+
+// `x` and `y` count cells from the square's top left, and may lie outside it.
+fn Plan.drawn_at(self, square: Square, x: Int, y: Int) -> Value? {
+  (width, height) = (@survey.shape.readings, @survey.shape.lines)
+  if 0 <= x < width and 0 <= y < height { return square.lines[y].at(x)?.cleaned }
+
+  index = try @places.get((square.column + x.floor_div(width), square.row + y.floor_div(height)))
+  @survey.squares[index].lines[y.floor_mod(height)].at(x.floor_mod(width))?.cleaned
+}
+
+// `x` and `y` count quarters from the square's top left, so there are two of each to a cell.
+fn Plan.sources(self, square: Square, x: Size, y: Size) -> Sources {
+  Sources {
+    own: @drawn_at(square, x / 2, y / 2),
+    beside: @drawn_at(square, touched_cell(x), y / 2),
+    above_or_below: @drawn_at(square, x / 2, touched_cell(y)),
+    corner: @drawn_at(square, touched_cell(x), touched_cell(y)),
+  }
+}
+
+// Along a row or a column, a cell's first half touches the cell before, and its second the next.
+fn touched_cell(quarter: Size) -> Int {
+  quarter / 2 + if quarter % 2 == 0 { -1 } else { 1 }
+}
