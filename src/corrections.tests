@@ -62,6 +62,14 @@ test "the first iron with nothing around it is a mistake, unless there's another
   expect corrected(survey, "iron S1 1 5\niron S1 1 6") fails Mistake { line_number: 2, .. }
 }
 
+test "iron with nothing around it is a mistake even if later corrections cover it" {
+  later = each("iron S1 1 2-4", "iron S1 1 2-4\nkeep S1 1 3")
+  expect corrected(sketch(["1 2 3 4 5"]), "iron S1 1 3\n{later}") fails Mistake {
+    line_number: 1,
+    ..,
+  }
+}
+
 // The shifts that are left, if the program's own were `guessed`.
 fn shifts_after(lines: [Text], guessed: [Int], text: Str) -> List<Int> {
   var survey = sketch(lines)
