@@ -3,6 +3,7 @@ import markup
 import ./borders
 import ./margins
 import ./shading { Cell, Layer, Scale, barley, darkest, gap_color }
+import ./smoothing
 import ./survey { Line, Shape, Square, Survey }
 
 // These are in pixels.
@@ -16,6 +17,7 @@ const hand_color = "#007a33"
 
 pub table View | layer: Layer | caption: Str {
   plan         | :cleaned     | "Cleaned plan"
+  smooth       | :cleaned     | "Cleaned plan"
   removed      | :removed     | "Everything that was removed"
   raw          | :cleaned     | "Raw readings, as they were entered"
   truth        | :cleaned     | "What really lies under the field"
@@ -23,16 +25,19 @@ pub table View | layer: Layer | caption: Str {
 
 pub fn draw(survey: Survey, view: View) -> Text {
   is_by_hand = survey.squares.any(square => square.has_readings_by_hand())
-  caption = view.caption + if view is :plan and is_by_hand { ", corrected by hand" } else { "" }
+  var caption = Text(view.caption)
+  if view is :plan | :smooth and is_by_hand { caption.add(", corrected by hand") }
+  if view is :smooth { caption.add(", smoothed") }
+
   scale = Scale.fit(survey, view.layer)
   side = longest_side / F64(max(survey.columns, survey.rows))
   width = side * F64(survey.columns)
   height = side * F64(survey.rows)
   page_height = pixels(header_height + height + footer_height)
-  squares = survey.squares.map(square => draw_square(square, survey.shape, side, scale))
+  squares = draw_squares(survey, view, side, scale)
   notes = match view {
     :raw | :removed => annotations(survey, side)
-    :plan | :truth => []
+    :plan | :smooth | :truth => []
   }
 
   page: Html = """
@@ -65,12 +70,33 @@ pub fn draw(survey: Survey, view: View) -> Text {
 
 fn pixels(length: F64) -> Text { length.to_fixed(2).without_trailing_zeros() }
 
+fn draw_squares(survey: Survey, view: View, side: F64, scale: Scale) -> List<Html> {
+  shape = survey.shape
+  if view is not :smooth {
+    return survey.squares.map(square => {
+      draw_square(square, shape, side, view.layer, (x, y) => scale.cell(square.lines[y], x))
+    })
+  }
+
+  plan = smoothing.Plan(survey)
+  quartered = Shape { ..shape, lines: 2 * shape.lines, readings: 2 * shape.readings }
+  survey.squares.map(square => {
+    draw_square(square, quartered, side, view.layer, (x, y) => plan.quarter(square, x, y, scale))
+  })
+}
+
 // Draws one path for each color, in which a cell is one unit wide and high. Unsurveyed cells aren't
 // drawn at all, so the barley behind them shows.
-fn draw_square(square: Square, shape: Shape, side: F64, scale: Scale) -> Html {
+fn draw_square(
+  square: Square,
+  shape: Shape,
+  side: F64,
+  layer: Layer,
+  cell_at: fn(Size, Size) -> Cell,
+) -> Html {
   var outlines = Map<Cell, Text>()
-  for y, line in square.lines {
-    cells = List.filled_by(line.readings.size, position => scale.cell(line, position))
+  for y in 0..shape.lines {
+    cells = List.filled_by(shape.readings, x => cell_at(x, y))
     var x = 0
     for run in cells.chunks_by(cell => cell) {
       outlines.get_or_insert(run[0], "").add("M{x} {y}h{run.size}v1H{x}z")
@@ -83,7 +109,7 @@ fn draw_square(square: Square, shape: Shape, side: F64, scale: Scale) -> Html {
     color = match cell {
       :unsurveyed => continue
       :gap => gap_color
-      :shaded(shade) => scale.layer.color(shade)
+      :shaded(shade) => layer.color(shade)
     }
 
     paths.push("<path fill=\"{color.hex()}\" d=\"{outline}\"/>\n")
@@ -239,7 +265,7 @@ fn key_label(value: F64, decimals: Size) -> Text {
 
 fn symbol_key(survey: Survey, view: View, is_by_hand: Bool) -> List<Html> {
   var entries: List<Html> = [swatch(0, "url(#barley)", "not surveyed")]
-  if survey.squares.any(square => square.lines.any(line => line.shift != 0)) {
+  if shows_gaps(survey, view) {
     entries.push(swatch(22, gap_color.hex(), "gap left by a shifted line"))
     if view is :removed {
       entries.push(
@@ -256,6 +282,11 @@ fn symbol_key(survey: Survey, view: View, is_by_hand: Bool) -> List<Html> {
   }
 
   entries
+}
+
+fn shows_gaps(survey: Survey, view: View) -> Bool {
+  if view is :smooth { return not smoothing.count_gaps(survey).are_all_closed() }
+  survey.squares.any(square => square.lines.any(line => line.shift != 0))
 }
 
 fn swatch(y: Int, fill: Str, label: Str) -> Html {

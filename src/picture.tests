@@ -1,6 +1,7 @@
 import ./corrections
 import ./corrections_file
 import ./reading { Reading, Value }
+import ./sketches { sketch }
 import ./survey { Line }
 import ./survey_file
 
@@ -38,10 +39,11 @@ test "shades high readings dark, and leaves unsurveyed ground unpainted" {
 }
 
 type Shift = Int where -3 <= it <= 3
+type WholeCellView = View where it is not :smooth
 
 test "paints just the surveyed cells, each with the reading that was moved there" (
   lines: [([u8?; 3], Shift); 2],
-  view: View,
+  view: WholeCellView,
 ) {
   var survey = survey_file.parse(small_survey)
   survey.squares[0].lines = lines.map(((values, shift)) => {
@@ -171,4 +173,46 @@ test "the outline leaves half of a narrow blank showing" {
   var survey = survey_file.parse("side 2\nlines 1\nreadings 480\nlayout\nA\nsquare A\n{line}")
   survey.squares[0].lines[0].hand_shift = 0
   expect draw(survey, :removed).contains("stroke=\"{hand_color}\" stroke-width=\"1\"")
+}
+
+test "the smooth plan shades each quarter, and leaves unsurveyed ground unpainted" {
+  svg = draw(sketch(["0 64", "32 ."]), :smooth)
+  shades: List<List<shading.Shade>> = [[0, 16, 48, 64], [8, 19, 47, 64], [24, 27], [32, 32]]
+  var expected = Map<(Int, Int), Text>()
+  for y, row in shades {
+    for x, shade in row { expected[(x, y)] = Layer.cleaned.color(shade).hex() }
+  }
+
+  expect painted_cells(svg) == expected and svg.contains("scale(240 240)")
+}
+
+// A picture's size, caption, key and so on.
+fn without_cells(svg: Str) -> Text {
+  svg.lines()
+    .filter(line => not line.contains("<path fill=") and not line.contains(`class="square"`))
+    .join("\n")
+}
+
+test "the smooth plan differs from the plan only in its cells and the end of its caption" {
+  (hand_shift, caption): (Int?, Str) =
+    each((none, "Cleaned plan"), (0, "Cleaned plan, corrected by hand"))
+  var survey = survey_file.parse(small_survey)
+  survey.squares[0].lines[0].hand_shift = hand_shift
+  svg = draw(survey, :smooth)
+  expect svg.contains(">{caption}, smoothed</text>")
+  expect without_cells(svg).replace(", smoothed", "") == without_cells(draw(survey, :plan))
+}
+
+test "the smooth plan's key shows green only if some is left" {
+  (line, green_quarters) = each((0, 3), (1, 0))
+  var survey = sketch(List.filled(3, Text("1 2 3 4 5 6")))
+  survey.squares[0].lines[line].shift = 2
+  svg = draw(survey, :smooth)
+  expect painted_cells(svg).count((_, color) => color == gap_color.hex()) == green_quarters
+  expect svg.contains("gap left by a shifted line") == (green_quarters > 0)
+}
+
+test "a reading beyond the end of the scale is smoothed at its own value" {
+  colors = painted_cells(draw(sketch(["128 0 {"0 64 ".repeat(200)}"]), :smooth))
+  expect colors.get((1, 0)) == "#101010" and colors.get((2, 0)) == "#858585"
 }

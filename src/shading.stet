@@ -42,7 +42,7 @@ pub fn Scale.fit(survey: Survey, layer: Layer) -> Scale {
   Scale { layer, low: only_value - 1.0, high: only_value + 1.0 }
 }
 
-fn Scale.shade(self, value: F64) -> Shade {
+pub fn Scale.shade(self, value: F64) -> Shade {
   linear = (value - @low) / (@high - @low) * 2.0 - 1.0
 
   // The square root lets a faint stripe show beside a large mismatch.

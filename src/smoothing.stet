@@ -1,5 +1,6 @@
 // Splits each of the plan's cells into quarters, and blends each quarter with the cells it touches.
 import ./reading { Value }
+import ./shading { Cell, Scale }
 import ./survey { Square, Survey }
 
 // The cleaned readings that the plan draws in a quarter's four cells.
@@ -50,4 +51,38 @@ fn Plan.sources(self, square: Square, x: Size, y: Size) -> Sources {
 // Along a row or a column, a cell's first half touches the cell before, and its second the next.
 fn touched_cell(quarter: Size) -> Int {
   quarter / 2 + if quarter % 2 == 0 { -1 } else { 1 }
+}
+
+// How the quarter at this place in the square is drawn.
+pub fn Plan.quarter(self, square: Square, x: Size, y: Size, scale: Scale) -> Cell {
+  if square.lines[y / 2].readings[x / 2] is none { return :unsurveyed }
+  mean = @sources(square, x, y).mean() else return :gap
+  :shaded(scale.shade(mean.value()))
+}
+
+// The plan's green cells, and how many of those have all four quarters shaded by smoothing.
+pub data Gaps { total: Int = 0, closed: Int = 0 }
+
+pub fn Gaps.are_all_closed(self) -> Bool { @closed == @total }
+
+pub fn count_gaps(survey: Survey) -> Gaps {
+  plan = Plan(survey)
+  var gaps = Gaps {}
+  for square in survey.squares {
+    for y, line in square.lines {
+      for x, entered in line.readings {
+        if entered is none or line.at(x) is not none { continue }
+        gaps.total += 1
+        if plan.closes(square, x, y) { gaps.closed += 1 }
+      }
+    }
+  }
+
+  gaps
+}
+
+fn Plan.closes(self, square: Square, x: Size, y: Size) -> Bool {
+  [(0, 0), (1, 0), (0, 1), (1, 1)].all(((right, down)) => {
+    @sources(square, 2 * x + right, 2 * y + down).mean() is not none
+  })
 }
