@@ -8,6 +8,7 @@ import ./corrections_file
 import ./picture
 import ./practice
 import ./readings_csv
+import ./smoothing
 import ./summary
 import ./survey { Survey }
 import ./survey_file
@@ -18,10 +19,11 @@ type Command =
   | practice(Practice)              // invent a site, survey it badly, and clean that
 
 data Clean {
-  out: cli.File,                                 // the folder to save the results in
-  skip: List<cleaning.Step>,                     // leave a step out
+  out: cli.File,  // the folder to save the results in
+  skip: List<cleaning.Step>,  // leave a step out
   max_shift: Size = cleaning.default_max_shift,  // the most readings that a line may be moved by
-  corrections: cli.File?,                        // a file of corrections to make by hand
+  corrections: cli.File?,  // a file of corrections to make by hand
+  smooth: Bool,  // also save smooth.svg, a smoother plan for printing
 }
 
 data Practice {
@@ -45,7 +47,13 @@ data Results { summary: Text, outputs: List<Output> }
 
 fn Output.path_in(self, folder: Path) -> Path { "{folder}/{@name}" }
 
-fn clean_file(path: Path, corrections_path: Path?, options: cleaning.Options, folder: Path) {
+fn clean_file(
+  path: Path,
+  corrections_path: Path?,
+  options: cleaning.Options,
+  wants_smooth: Bool,
+  folder: Path,
+) {
   // Nothing is saved to a place until it's been found not to be either of the user's files.
   claim before io.save(target, _, _) { io.is_same_file(path, target) returned false }
   claim before io.save(target, _, _) {
@@ -73,7 +81,9 @@ fn clean_file(path: Path, corrections_path: Path?, options: cleaning.Options, fo
   var cleaned = cleaning.clean(survey, options)
   if corrections_path is some(file) { correct(edit cleaned, file) }
 
-  results = present(survey, cleaned)
+  var results = present(survey, cleaned)
+  if wants_smooth { results.add_smooth_plan(cleaned) }
+
   refuse_to_overwrite(path, "survey", results.outputs, folder)
   if corrections_path is some(file) {
     refuse_to_overwrite(file, "corrections", results.outputs, folder)
@@ -112,6 +122,11 @@ fn present(entered: Survey, cleaned: Survey) -> Results {
   }
 }
 
+fn Results.add_smooth_plan(edit self, cleaned: Survey) {
+  @summary.add(summary.gaps_note(smoothing.count_gaps(cleaned)))
+  @outputs.push(Output { name: "smooth.svg", contents: picture.draw(cleaned, :smooth) })
+}
+
 fn refuse_to_overwrite(input: Path, kind: Str, outputs: [Output], folder: Path) {
   for at, output in outputs {
     invariant every earlier in outputs[..at] {
@@ -144,7 +159,7 @@ fn run(command: Command) {
   match command {
     :clean(file, clean) => {
       options = cleaning.Options { skipped: clean.skip, max_shift: clean.max_shift }
-      clean_file(file.path(), clean.corrections?.path(), options, clean.out.path())
+      clean_file(file.path(), clean.corrections?.path(), options, clean.smooth, clean.out.path())
     }
     :practice(options) => clean_practice_site(options.seed, options.out.path())
   }

@@ -458,3 +458,138 @@ test "the table marks what a correction covers, but not a shift that was put bac
     expect csv.lines().map(row => row.split(',').list()[13]).join(" ") == "by_hand {marks}"
   })
 }
+
+const in_step = [5, 5, 5, 5, 5, 5]
+const fourth_line_late = [5, 5, 5, 7, 5, 5]
+const first_line_early = [3, 5, 5, 5, 5, 5]
+const shifts_by_hand = "--skip stagger --corrections hand.txt --smooth"
+
+// Cleans squares of six lines, each of which meets a wall after the given number of its 12
+// readings.
+fn clean_walls(layout: Str, wall_starts: [[Int; 6]], options: Str) -> CommandResult {
+  var text = "side 6\nlines 6\nreadings 12\nlayout\n{layout}\n"
+  for index, name in layout.words().list() {
+    text.add("square {name}\n")
+    for start in wall_starts[index] {
+      text.add("{"50 ".repeat(start)}70 70{" 50".repeat(10 - start)}\n")
+    }
+  }
+
+  write_file("site.txt", text)
+  run_command("clean site.txt --out results {options}")
+}
+
+// What `clean_walls` prints with --smooth, given how many of each square's lines are shifted.
+fn smooth_summary(size: Str, shifted: [(Str, Int)], paragraphs: [Str]) -> CommandResult {
+  var stdout = "Survey: {size}\n\nsquare  largest stripe  mismatch  readings tamed  lines shifted\n"
+  for (name, lines) in shifted {
+    stdout.add("{name}                   0         0               0              {lines}\n")
+  }
+
+  for paragraph in paragraphs { stdout.add("\n{paragraph}\n") }
+  stdout.add("\nSaved plan.svg, removed.svg, raw.svg, readings.csv, smooth.svg\n")
+  CommandResult { stdout }
+}
+
+test "the smooth plan is listed last, and gaps aren't mentioned if there are none" with scenarios {
+  with_tool(() => {
+    expect clean_walls("A1", [in_step], "--smooth")
+      == smooth_summary("72 readings in 1 square", [("A1", 0)], [])
+
+    write_file("hand.txt", "shift A1 3 2\n")
+    expect clean_walls("A1", [in_step], "--corrections hand.txt --smooth") == smooth_summary(
+      "72 readings in 1 square",
+      [("A1", 0)],
+      ["Corrections by hand: 1\nLines of A1 put back, since shifting didn't help: 3"],
+    )
+  })
+}
+
+test "smoothing closes a gap between two lines, and changes no other file" with scenarios {
+  shifted_off = "Shifted off the surveyed ground, and only listed in readings.csv: 2 readings"
+  others = ["plan.svg", "removed.svg", "raw.svg", "readings.csv"]
+  with_tool(() => {
+    expect clean_walls("A1", [fourth_line_late], "") == summary_of(
+      "72 readings in 1 square",
+      ["A1                   0         0               0              1"],
+      shifted_off,
+    )
+    expect read_file("results/smooth.svg") is none
+
+    without_option = others.map(name => read_file("results/{name}"))
+    expect clean_walls("A1", [fourth_line_late], "--smooth") == smooth_summary(
+      "72 readings in 1 square",
+      [("A1", 1)],
+      [shifted_off, "Gaps closed in smooth.svg: 2 of 2"],
+    )
+    expect others.map(name => read_file("results/{name}")) == without_option
+  })
+}
+
+test "a gap along the plan's edge stays partly green" with scenarios {
+  with_tool(() => {
+    write_file("hand.txt", "shift A1 1 2\n")
+    expect clean_walls("A1", [first_line_early], shifts_by_hand) == smooth_summary(
+      "72 readings in 1 square",
+      [("A1", 1)],
+      [
+        "Shifted off the surveyed ground, and only listed in readings.csv: 2 readings",
+        "Corrections by hand: 1",
+        "Gaps closed in smooth.svg: 0 of 2",
+      ],
+    )
+
+    svg = read_file("results/smooth.svg") else panic("the picture was saved")
+    expect svg.contains(`<path fill="#b0c496" d="M0 0h3v1H0z"/>`)
+    expect svg.contains(">Cleaned plan, corrected by hand, smoothed</text>")
+  })
+}
+
+test "a gap is closed from the square above" with scenarios {
+  with_tool(() => {
+    write_file("hand.txt", "shift B1 1 2\n")
+    expect clean_walls("A1\nB1", [in_step, first_line_early], shifts_by_hand) == smooth_summary(
+      "144 readings in 2 squares",
+      [("A1", 0), ("B1", 1)],
+      [
+        "Shifted off the surveyed ground, and only listed in readings.csv: 2 readings",
+        "Corrections by hand: 1",
+        "Gaps closed in smooth.svg: 2 of 2",
+      ],
+    )
+  })
+}
+
+test "a gap is closed from the square beside it" with scenarios {
+  with_tool(() => {
+    write_file("hand.txt", "shift A2 1 1\nshift A2 6 2\n")
+    expect clean_walls("A1 A2", [in_step, [4, 5, 5, 5, 5, 7]], shifts_by_hand) == smooth_summary(
+      "144 readings in 2 squares",
+      [("A1", 0), ("A2", 2)],
+      [
+        "Shifted off the surveyed ground, and only listed in readings.csv: 3 readings",
+        "Corrections by hand: 2",
+        "Gaps closed in smooth.svg: 1 of 3",
+      ],
+    )
+  })
+}
+
+test "the smooth plan never overwrites the survey file or the corrections file" with scenarios {
+  (contents, files, kind): (Str, Str, Str) = each(
+    (small_survey, "smooth.svg", "survey"),
+    ("mismatch A 1", "field.txt --corrections smooth.svg", "corrections"),
+  )
+
+  with_tool(() => {
+    write_file("smooth.svg", contents)
+    expect run_command("clean {files} --out . --smooth") == CommandResult {
+      exit_code: 2,
+      stderr: "villa: smooth.svg would overwrite the {kind} file\n",
+    }
+
+    expect read_file("plan.svg") is none
+    expect run_command("clean {files} --out .").exit_code == 0
+    expect read_file("smooth.svg") == contents
+  })
+}

@@ -2,6 +2,7 @@
 import printf
 import unicode
 import ./reading { Value }
+import ./smoothing { Gaps }
 import ./survey { Square, Survey }
 
 pub fn write(survey: Survey) -> Text {
@@ -28,6 +29,12 @@ pub fn write(survey: Survey) -> Text {
   }
 
   text
+}
+
+// The paragraph that ends the summary when the smooth plan is saved.
+pub fn gaps_note(gaps: Gaps) -> Text {
+  if gaps.total == 0 { return "" }
+  "\nGaps closed in smooth.svg: {gaps.closed.with_commas()} of {gaps.total.with_commas()}\n"
 }
 
 fn put_back_note(square: Square) -> Text {

@@ -19,3 +19,6 @@ test "says what was done to each square" {
     "Shifted off the surveyed ground, and only listed in readings.csv: 2 readings",
   ]
 }
+
+expect gaps_note(Gaps { total: 2046, closed: 1042 })
+  == "\nGaps closed in smooth.svg: 1,042 of 2,046\n"
