@@ -1,28 +1,10 @@
 import ./corrections
 import ./corrections_file
+import ./painted { painted_cells }
 import ./reading { Reading, Value }
 import ./sketches { sketch }
 import ./survey { Line }
 import ./survey_file
-
-// Reads a picture of a single square back, and returns the color of each cell that it paints.
-fn painted_cells(svg: Str) -> Map<(Int, Int), Text> {
-  var colors = Map<(Int, Int), Text>()
-  for path in svg.lines().filter(line => line.starts_with("<path fill=")) {
-    [_, color, _, outline, _] = path.split('"').list() else panic("a path has a fill and a d")
-    for run in outline.split('z').filter(run => not run.is_empty()) {
-      [x, y, width, 1, left] = run.split_in(ascii_set("M hvH")).filter_map(word => word.to_int())
-        else panic("a run is one cell high")
-      expect left == x
-      for column in x..x + width {
-        expect not colors.has((column, y))
-        colors[(column, y)] = color
-      }
-    }
-  }
-
-  colors
-}
 
 const small_survey = "side 2\nlines 2\nreadings 3\nlayout\n. A\nsquare A\n0 0 8\n8 . 4"
 
