@@ -40,6 +40,12 @@ echo '960000 0 0 0' | diff - counts
 
 for picture in plan removed raw; do tail -n 1 "results/$picture.svg" | grep -qF '</svg>'; done
 
+# Each shifted line leaves two gaps. Only the 40 along the plan's bottom edge stay partly green.
+"$PROGRAM" clean field.txt --out smoothed --smooth > out
+grep -qxF 'Gaps closed in smooth.svg: 11,960 of 12,000' out
+tail -n 1 smoothed/smooth.svg | grep -qF '</svg>'
+for file in results/*; do cmp "$file" "smoothed/${file#results/}"; done
+
 # Corrects every square and line by hand. Only the even lines' shifts help.
 awk 'BEGIN {
   for (square = 0; square < 300; square++) {
