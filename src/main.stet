@@ -73,6 +73,13 @@ fn clean_file(
     used == options and last survey_file.parse returned parsed and identical(parsed, entered)
   }
 
+  // Smoothing adds one file at the end, and leaves the others as they were made without it.
+  claim before deliver(delivered, _) {
+    last present returned plain
+      and delivered.outputs.size == plain.outputs.size + (if wants_smooth { 1 } else { 0 })
+      and delivered.outputs[..plain.outputs.size] == plain.outputs
+  }
+
   contents = io.read(path) catch e { fail Failure.read_failed("{e}") }
   survey = survey_file.parse(contents) catch e {
     fail Failure.mistake("line {e.line_number}: {e.message}")

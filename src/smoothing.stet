@@ -1,15 +1,26 @@
 // Splits each of the plan's cells into quarters, and blends each quarter with the cells it touches.
 import ./reading { Value }
 import ./shading { Cell, Scale }
-import ./survey { Square, Survey }
+import ./survey { Square, Survey, was_surveyed }
 
 // The cleaned readings that the plan draws in a quarter's four cells.
 data Sources { own: Value?, beside: Value?, above_or_below: Value?, corner: Value? }
+
+spec fn Sources.cells(self) -> [Value?] { [@own, @beside, @above_or_below, @corner] }
 
 // An exact fraction, since a mean can lie between readings that differ only in their last decimal.
 data Mean { total: Value, weight: Int }
 
 fn Sources.mean(self) -> Mean? {
+  claim (result is none) == @cells().all(cell => cell is none)
+
+  // It's no higher than the highest of the readings, and no lower than the lowest.
+  claim if result is some(mean) {
+    mean.weight > 0
+      and @cells().any(cell => cell is some(value) and mean.total <= value * mean.weight)
+      and @cells().any(cell => cell is some(value) and mean.total >= value * mean.weight)
+  }
+
   var total: Value = 0, weight = 0
   for (source, share) in [(@own, 9), (@beside, 3), (@above_or_below, 3), (@corner, 1)] {
     value = source else continue
@@ -55,6 +66,16 @@ fn touched_cell(quarter: Size) -> Int {
 
 // How the quarter at this place in the square is drawn.
 pub fn Plan.quarter(self, square: Square, x: Size, y: Size, scale: Scale) -> Cell {
+  claim (result is :unsurveyed) == not was_surveyed(square.lines[y / 2], x / 2)
+  claim if result is not :unsurveyed {
+    (result is :gap) == @sources(square, x, y).cells().all(cell => cell is none)
+  }
+
+  // Smoothing never adds any green.
+  claim if result is :gap and x < 2 * @survey.shape.readings and y < 2 * @survey.shape.lines {
+    scale.cell(square.lines[y / 2], x / 2) is :gap
+  }
+
   if square.lines[y / 2].readings[x / 2] is none { return :unsurveyed }
   mean = @sources(square, x, y).mean() else return :gap
   :shaded(scale.shade(mean.value()))
