@@ -19,11 +19,11 @@ type Command =
   | practice(Practice)              // invent a site, survey it badly, and clean that
 
 data Clean {
-  out: cli.File,  // the folder to save the results in
-  skip: List<cleaning.Step>,  // leave a step out
+  out: cli.File,                                 // the folder to save the results in
+  skip: List<cleaning.Step>,                     // leave a step out
   max_shift: Size = cleaning.default_max_shift,  // the most readings that a line may be moved by
-  corrections: cli.File?,  // a file of corrections to make by hand
-  smooth: Bool,  // also save smooth.svg, a smoother plan for printing
+  corrections: cli.File?,                        // a file of corrections to make by hand
+  smooth: Bool,                                  // also save a smoother plan, for printing
 }
 
 data Practice {
