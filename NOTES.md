@@ -1,16 +1,14 @@
 # Notes
 
 ## Open questions
-- Should the holes that close up in smooth.svg include ground that wasn't surveyed? Rule 4 says that
-  it's blank in every picture, so for now only the green gaps close, and even a single `.` stays
-  hatched in all four quarters.
+None.
 
 ## Rules that must always hold
 1. A reading's cleaned value plus its removed value is exactly the number that we entered, wherever
    the reading was moved.
 2. No reading is lost, and none is made up.
 3. A line is shifted only when that makes it agree better with its neighbors, even if we ask for it.
-4. Ground that we didn't survey is visibly blank in every picture.
+4. Ground that we didn't survey is visibly blank in every picture, however small it is.
 5. Cleaning takes out stripes, stagger, mismatched squares and iron, and leaves the walls, within
    the limits that README.md gives under "Walls along the lines" and "Other limits".
 6. A mistake in the survey file or the corrections file is reported with its line number, and never

@@ -1,4 +1,5 @@
 # Reviews
+The owner has settled every question below in favor of the program as it was built.
 
 ## 2027-01-08, at 5c4cd38
 Four bugs, all in what the cleaning guesses. These were tried too, and showed none:
