@@ -1,6 +1,6 @@
 // Helpers that write small surveys the way that they look on the plan.
 import ./reading { Reading, Value }
-import ./survey { Line, Shape, Square, Survey }
+import ./survey { Count, Line, Shape, Square, Survey }
 
 // Each text is a line, from left to right, with | between the squares and . for a blank. Lines are
 // a meter apart.
@@ -40,4 +40,32 @@ fn line_text(line: Line) -> Text {
   })
 
   words.join(" ")
+}
+
+// The lines and readings in a square of 20 meters.
+pub table Spacing | lines: Count | readings: Count {
+  coarse  | 20 | 20
+  medium  | 20 | 40
+  fine    | 20 | 80
+  dense   | 20 | 160
+  close   | 40 | 80
+}
+
+// A block of such squares. `value` is given a cell's x and y, which count from 0 at the plan's top
+// left, and returns none for a blank.
+pub fn site(columns: Size, rows: Size, spacing: Spacing, value: fn(Int, Int) -> Int?) -> Survey {
+  shape = Shape { side: 20.0, lines: spacing.lines, readings: spacing.readings }
+  squares = List.filled_by(columns * rows, index => {
+    (column, row) = (index % columns, index / columns)
+    lines = List.filled_by(shape.lines, line => Line {
+      readings: List.filled_by(shape.readings, position => {
+        entered = try value(column * shape.readings + position, row * shape.lines + line)
+        Reading(Value(entered))
+      }),
+    })
+
+    Square { name: "S{index + 1}", column, row, lines }
+  })
+
+  Survey { title: "Site", unit: "", bearing: 90.0, shape, columns, rows, squares }
 }
