@@ -1,7 +1,7 @@
 // These tests break a strong wall, on a site whose only other feature is a faint ditch. So the wall
 // is as strong as iron would be, and only its length can save it.
 import ./cleaning { clean }
-import ./sketches { plan_of, site }
+import ./sketches { Spacing, plan_of, site }
 import ./survey { Survey }
 
 // The ground reads 50, and the ditch runs around it from cell `first` to cell `last`.
@@ -39,4 +39,70 @@ test "a wall with a doorway every 8 meters is kept, and so are the doorways" {
   })
 
   expect clean(survey) == survey
+}
+
+// How far a wall goes in three steps.
+table Heading    | east: Int | south: Int {
+  down_the_lines | 0         | 3
+  along_a_line   | 3         | 0
+  diagonal       | 3         | 3
+  steep          | -1        | 3
+  shallow        | 3         | -1
+}
+
+type Break = blank | iron | doorway
+type Length = Int where 9 <= it <= 18
+type Step = Int where 1 <= it <= 16
+
+// A wall that's built of blocks a meter square, one at each step, across the middle of the site.
+data BrokenWall {
+  spacing: Spacing,
+  heading: Heading,
+  length: Length,
+  is_ditch: Bool,
+  first: (Step, Break),
+  second: (Step, Break),
+}
+
+// The step whose block covers this square meter.
+fn BrokenWall.step_at(self, east: Int, south: Int) -> Int? {
+  List.filled_by(@length, step => step - @length / 2).find_where(step => {
+    (east - 20, south - 20)
+      == ((step * @heading.east).floor_div(3), (step * @heading.south).floor_div(3))
+  })
+}
+
+// A break has wall on both sides of it. Two side by side would be over a meter wide, and two large
+// pieces of iron within a few meters can pass for a wall themselves.
+fn BrokenWall.break_at(self, step: Int) -> Break? {
+  if step == @length - 1 { return none }
+  if step == @first.0 { return @first.1 }
+  least_apart = if @first.1 is :iron and @second.1 is :iron { 5 } else { 2 }
+  if step == @second.0 and (step - @first.0).abs() >= least_apart { @second.1 } else { none }
+}
+
+fn BrokenWall.survey(self) -> Survey {
+  site(2, 2, @spacing, (x, y) => {
+    (east, south) = (20 * x / @spacing.readings, 20 * y / @spacing.lines)
+    step = @step_at(east, south) else return enclosure(east, south, 2, 37)
+    match @break_at(step) {
+      none => if @is_ditch { 30 } else { 70 }
+      some(:blank) => none
+      some(:iron) => 400
+      some(:doorway) => 50
+    }
+  })
+}
+
+test "just the iron is tamed, wherever a long wall runs and however it's broken" (
+  wall: BrokenWall,
+) {
+  set_time_limit(120s)
+  for reading in clean(wall.survey()).readings() {
+    if reading.original == 400 {
+      expect 30 <= reading.cleaned <= 70
+    } else {
+      expect reading.cleaned == reading.original
+    }
+  }
 }

@@ -44,11 +44,11 @@ fn line_text(line: Line) -> Text {
 
 // The lines and readings in a square of 20 meters.
 pub table Spacing | lines: Count | readings: Count {
-  coarse  | 20 | 20
-  medium  | 20 | 40
-  fine    | 20 | 80
-  dense   | 20 | 160
-  close   | 40 | 80
+  coarse          | 20           | 20
+  medium          | 20           | 40
+  fine            | 20           | 80
+  dense           | 20           | 160
+  close           | 40           | 80
 }
 
 // A block of such squares. `value` is given a cell's x and y, which count from 0 at the plan's top
