@@ -58,6 +58,8 @@ None.
   replaced by the ground around it, or by the wall that runs through it. Its fringe goes with it,
   as far as that fades. A few pieces of iron that line up by chance, among more that don't, aren't
   counted as the site's walls. Nothing is tamed on a line with no other for several meters.
+- A blank, iron or a doorway of up to a meter doesn't turn a long wall into iron. README.md says how
+  long, under "Other limits". A doorway isn't filled in.
 - A small building that's over twice as strong as the site's long features may be taken for iron.
 - A line moves by a whole number of readings, and by no more than a third of its length. One that
   crosses nothing gives no sign of being out of step, so it usually stays where it was entered.

@@ -106,3 +106,22 @@ test "just the iron is tamed, wherever a long wall runs and however it's broken"
     }
   }
 }
+
+test "a row of iron posts two meters apart isn't a wall with doorways, even along a hedge" {
+  (is_along, has_hedge) = (each(false, true), each(false, true))
+  survey = site(2, 2, :coarse, (x, y) => {
+    (ahead, aside) = if is_along { (x, y) } else { (y, x) }
+    if has_hedge and aside > 10 { return none }
+    if aside == 10 and ahead % 2 == 0 and 6 <= ahead < 34 { 400 } else { 50 }
+  })
+
+  expect clean(survey).readings().all(reading => reading.cleaned == 50)
+}
+
+test "iron that's as strong as a long wall is tamed, if it's more than a doorway beyond its end" {
+  survey = site(2, 2, :coarse, (x, y) => {
+    if x == 10 and (5 <= y < 18 or y == 20) { 70 } else { enclosure(x, y, 2, 37) }
+  })
+
+  expect plan_of(clean(survey)) == plan_of(wall_with_middle(70))
+}

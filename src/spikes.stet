@@ -1,5 +1,6 @@
 // Finds the spikes that scrap iron causes. A spike is much stronger than the site's walls, and ends
 // within a few meters. A wall carries on, so it crosses every ring that's drawn around a reading.
+// One that has a break in it may miss a ring, but it can still be followed a long way.
 import ./noise { Noise }
 import ./reading { Value }
 import ./stats
@@ -19,6 +20,13 @@ const fading = 0.7
 // Lines haven't been put in step yet, so a wall may carry on this many cells to one side.
 const stagger_allowance = 4
 
+// In meters. Two or three pieces of iron in a row seldom reach as far as a long wall.
+const least_long_wall = 6.0
+
+// Cells that are closer than this are taken to be this far apart, so that following a wall is
+// quick.
+const most_per_meter = 16.0
+
 // The amount to remove from one reading. The other fields are indexes.
 pub data Spike { square: Int, line: Int, position: Int, amount: Value }
 
@@ -26,7 +34,7 @@ pub data Spike { square: Int, line: Int, position: Int, amount: Value }
 data Spot { x: Int, y: Int }
 
 // How far a reading is above the ground around it, and how many rings out that carries on for.
-data Bump { height: F64, reach: Int }
+data Bump { background: F64, height: F64, reach: Int }
 
 // No line may have been shifted yet.
 pub fn find(survey: Survey, noise: Noise) -> List<Spike> {
@@ -43,6 +51,7 @@ pub fn find(survey: Survey, noise: Noise) -> List<Spike> {
     bump = ground.bump(spot, least_fringe * noise.deviation) else continue
     if bump.reach == ground.cluster_rings() { continue }
     if bump.height.abs() <= threshold and bump.height / height_beside > fading { continue }
+    if ground.is_on_long_wall(spot, bump) { continue }
     tamed.push((spot, value))
     ground.set_aside(spot)
     for dy in -1..=1 {
@@ -101,6 +110,7 @@ type Ground {
   squares: List<List<List<F64?>>>,
   width: Int,  // of a square, in cells
   height: Int,
+  side: F64,        // in meters
   rings: Int,       // enough to get clear of one piece of iron. Each is one line further out
   ring_width: Int,  // how many cells along the line each one adds
 }
@@ -113,6 +123,7 @@ fn Ground.new(survey: Survey) -> Ground {
     squares: survey.squares.map(square => square.lines.map(line => line.values())),
     width: shape.readings,
     height: shape.lines,
+    side: shape.side,
     rings: lines_per_meter.ceil().to_int_clamped(2, 4),
     ring_width: (shape.readings / shape.lines).clamp(1, 4),
   }
@@ -158,11 +169,11 @@ fn Ground.bump(self, spot: Spot, least_height: F64) -> Bump? {
   for ring in 1..=@cluster_rings() {
     values = @ring_values(spot, ring) else continue
     if values.all(other => (other - background) / height < 1.0 / contrast) {
-      return Bump { height, reach: ring - 1 }
+      return Bump { background, height, reach: ring - 1 }
     }
   }
 
-  Bump { height, reach: @cluster_rings() }
+  Bump { background, height, reach: @cluster_rings() }
 }
 
 // Returns none if nothing was surveyed along the ring's top or bottom. A wall could cross the lines
@@ -187,6 +198,86 @@ fn Ground.ring_values(self, spot: Spot, ring: Int) -> List<F64>? {
   }
 
   values
+}
+
+// A way to follow a wall, a cell at a time. The other fields are numbers of cells.
+data Course {
+  dx: Int,
+  dy: Int,
+  ahead: Int,    // in a meter, which is the widest doorway
+  aside: Int,    // in a meter
+  stagger: Int,  // how far out of step the next cells may be
+  length: Int,   // of a long wall
+}
+
+// How far to one side a wall may be, if it was last seen this many steps back. A wall that slants
+// by over 45 degrees is left to the other course.
+fn Course.slack(self, steps: Int) -> Int {
+  @stagger + (min(steps, @ahead + 1) * @aside).ceil_div(@ahead)
+}
+
+// Down the lines, and along them. No wall is long unless the rings would keep it without its
+// breaks.
+fn Ground.courses(self) -> [Course; 2] {
+  (lines, cells) = (@cells_in(1.0, @height), @cells_in(1.0, @width))
+  rings = 2 * @cluster_rings()
+  down = max(@cells_in(least_long_wall, @height), rings)
+  along = max(@cells_in(least_long_wall, @width), rings * @ring_width)
+  [
+    Course { dx: 0, dy: 1, ahead: lines, aside: cells, stagger: stagger_allowance, length: down },
+    Course { dx: 1, dy: 0, ahead: cells, aside: lines, stagger: 0, length: along },
+  ]
+}
+
+fn Ground.cells_in(self, meters: F64, per_square: Int) -> Int {
+  per_meter = min(F64(per_square) / @side, most_per_meter)
+  (meters * per_meter).ceil().to_int() else panic("it's small")
+}
+
+// What's found at one step along a wall.
+type Sighting = wall | gap | unsurveyed
+
+// Whether this reading is part of a long wall. Enough of that has to be seen, and gaps can be no
+// more than a third of it, or a row of iron posts would pass.
+fn Ground.is_on_long_wall(self, spot: Spot, bump: Bump) -> Bool {
+  @courses().any(course => {
+    seen = @follow(spot, bump, course, -1) + [Sighting.wall] + @follow(spot, bump, course, 1)
+    walls = seen.count(sighting => sighting is :wall)
+    gaps = seen.count(sighting => sighting is :gap)
+    seen.size >= course.length and 2 * walls >= course.length and walls >= 2 * gaps
+  })
+}
+
+// Follows a wall as high as this bump, forward or back, as far as it's seen. It may pass under
+// blanks and iron, and through doorways.
+fn Ground.follow(self, start: Spot, bump: Bump, course: Course, sign: Int) -> List<Sighting> {
+  var spot = start, seen = List<Sighting>(), end = 0, plain = 0
+  while plain <= course.ahead and seen.size < 2 * course.length {
+    spot = spot.moved(sign * course.dx, sign * course.dy)
+
+    // The cells to either side, with the nearest first, and their heights as shares of the bump's.
+    slack = course.slack(seen.size - end + 1)
+    across = List.filled_by(2 * slack + 1, index => {
+      offset = if index % 2 == 0 { index / 2 } else { -(index + 1) / 2 }
+      spot.moved(offset * course.dy, offset * course.dx)
+    })
+
+    shares = across.map(other => @at(other).map(value => (value - bump.background) / bump.height))
+    if shares.find_where(share => share is some(known) and known > fading) is some(index) {
+      spot = across[index]
+      seen.push(:wall)
+      end = seen.size
+      plain = 0
+    } else {
+      seen.push(if shares.all(share => share is none) { :unsurveyed } else { :gap })
+
+      // The ground is plain if there's no blank or iron straight ahead, or just beside that.
+      if shares[..3].all(share => share is some(known) and known >= -contrast) { plain += 1 }
+    }
+  }
+
+  seen.truncate(end)
+  seen
 }
 
 // What a reading that was set aside would have been without its iron. That's the background, unless
