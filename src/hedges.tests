@@ -1,6 +1,6 @@
 // These tests leave ground unsurveyed beside a wall. The blanks mustn't change what's made of it.
 import ./cleaning { clean }
-import ./sketches { site }
+import ./sketches { Spacing, site }
 
 test "a wall that ends a reading or two short of blanks is kept" {
   survey = site(2, 2, :coarse, (x, y) => {
@@ -9,4 +9,60 @@ test "a wall that ends a reading or two short of blanks is kept" {
   })
 
   expect clean(survey) == survey
+}
+
+type Thickness = Int where 1 <= it <= 6
+type Move = Int where -1 <= it <= 1
+type PlainReadings = Int where 1 <= it <= 3
+type HeadingError = Int where -6 <= it <= 6
+
+// README.md says that a wide wall has to carry on for more than five readings, blanks or not.
+type BlankPercent = Int where 5 <= it <= 45
+
+// The blanks cover the wall's own lines, or all of them, or more of each line than of the one
+// above.
+type Obstacle = tree | hedge | slanting_hedge
+
+// It fills some lines of one square, carries on into the next, and ends short of an obstacle.
+data EndingWall {
+  spacing: Spacing,
+  thickness: Thickness,
+  move: Move,  // at the edge between the squares
+  plain: PlainReadings,
+  blank_percent: BlankPercent,
+  obstacle: Obstacle,
+  is_ditch: Bool,
+  is_mirrored: Bool,
+}
+
+fn EndingWall.value(self, x: Int, y: Int) -> Int? {
+  readings = @spacing.readings
+  along = if @is_mirrored { 2 * readings - 1 - x } else { x }
+  line = y - 8 - if along < readings { 0 } else { @move }
+  is_on_its_lines = 0 <= line < @thickness
+  slant = if @obstacle is :slanting_hedge { line / 2 } else { 0 }
+  first_blank = 2 * readings - readings * @blank_percent / 100 - slant
+  if along >= first_blank and (is_on_its_lines or @obstacle is not :tree) { return none }
+  if not is_on_its_lines or along >= first_blank - @plain { return 50 }
+  if @is_ditch { 30 } else { 70 }
+}
+
+test "just the stripes are removed from a wall that's seen to end, whatever blanks lie beyond it" (
+  wall: EndingWall,
+  heading_error: HeadingError,
+) {
+  set_time_limit(120s)
+  survey = site(2, 1, wall.spacing, (x, y) => (try wall.value(x, y)) + y % 2 * heading_error)
+  var errors = List<F64>()
+  for square in clean(survey).squares {
+    for y, line in square.lines {
+      for position, slot in line.values() {
+        truth = wall.value(square.column * wall.spacing.readings + position, y) else continue
+        errors.push((slot else panic("no line is out of step")) - F64(truth))
+      }
+    }
+  }
+
+  // The whole plan may be higher or lower than the truth.
+  expect errors.all(error => (error - errors[0]).abs() <= 0.2)
 }
