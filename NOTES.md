@@ -18,7 +18,8 @@ None.
    either side of it, isn't removed as a stripe. Its line's real stripe is still leveled. But a
    line is only taken for one that runs right through it if it already stands out by a quarter of
    its height or more, going by the fainter end. A line that stands out by less is a stripe, and is
-   never turned into the wall or the ditch. The other limits of this rule are in README.md, under
+   never turned into the wall or the ditch. A wall that's seen to end in the next square isn't lost
+   because of blanks past its end. The other limits of this rule are in README.md, under
    "Walls along the lines" and "Other limits".
 9. An empty cell between commas never moves a reading or a square out of its place.
 10. A correction by hand changes only what it names, except that a shift that no longer helps is put

@@ -66,3 +66,21 @@ test "just the stripes are removed from a wall that's seen to end, whatever blan
   // The whole plan may be higher or lower than the truth.
   expect errors.all(error => (error - errors[0]).abs() <= 0.2)
 }
+
+test "stripes that run into a hedge are leveled, even if a ditch as deep lies along it" {
+  ground = each(50, 30)
+  survey = site(2, 1, :coarse, (x, y) => {
+    if x >= 35 { return none }
+    (if x == 34 { ground } else { 50 }) + if y == 10 { 20 } else { 0 }
+  })
+
+  for square in clean(survey).squares { expect square.lines[10].at(0)?.stripe == 20 }
+}
+
+test "a line that doesn't carry on is still a stripe, if just its last two readings are plain" {
+  survey = site(2, 1, :coarse, (x, y) => {
+    if x >= 35 { none } else if y == 10 and 20 <= x < 33 { 70 } else { 50 }
+  })
+
+  expect clean(survey).squares[1].lines[10].at(0)?.stripe == 20
+}

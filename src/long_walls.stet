@@ -120,8 +120,13 @@ fn Search.edge(self, square: Int, line: Int, side: Side) -> Edge {
   sign = outline.excess.sign()
   (column, row) = (@survey.squares[square].column, @survey.squares[square].row)
   for_band = outline.is_in_band()
-  reach = usual_reach + if for_band { outline.width } else { 0 }
-  first = row * @survey.shape.lines + line - reach
+  own_y = row * @survey.shape.lines + line
+
+  // Blanks can hide the ground on just some of a band's lines, so it may be wider beyond the edge.
+  var widest = @band_width(column, own_y)
+  for y in own_y - 1..=own_y + 1 { widest = max(widest, @band_width(column + side.step, y)) }
+  reach = usual_reach + widest
+  first = own_y - reach
   var edge = Edge {
     excess: max(outline.excess.abs(), outline.evident.abs()),
     shown: sign * outline.end(side, for_band),
@@ -139,6 +144,13 @@ fn Search.edge(self, square: Int, line: Int, side: Side) -> Edge {
   }
 
   edge
+}
+
+// How many lines are in the band that this one is part of, or 0 if there's none.
+fn Search.band_width(self, column: Int, y: Int) -> Int {
+  (square, line) = @locate(column, y) else return 0
+  outline = @outlines[square][line]
+  if outline.is_in_band() { outline.width } else { 0 }
 }
 
 // The height of the wall that's known to be at a line's end.

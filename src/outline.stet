@@ -1,12 +1,14 @@
 // Measures what each line of a square shows of a wall that runs along it. A ditch counts as a wall
 // whose height is below zero.
+import arrays
 import ./noise { Noise }
 import ./stats
 
 // In standard deviations: how far a line's end has to drop for a wall to be seen to stop there, and
-// how far if only its last reading does.
+// how far if only its last reading does, and how far if blanks hide the rest of the drop.
 const least_drop = 1.5
 const least_lone_drop = 6.0
+const least_hidden_drop = 3.0
 
 // Anything that covers more lines than this can only carry on from a band that's about as wide. To
 // any other line it's a floor, or a wall that crosses them.
@@ -49,31 +51,28 @@ pub fn measure(lines: [List<F64?>], levels: [F64?], noise: Noise) -> List<Outlin
 
   List.filled_by(lines.size, index => {
     excess = excesses[index]
-    drop = max(left.drop(index, excess, noise), right.drop(index, excess, noise))
+    beside = beside_band(excesses, index)
+    drop = max(left.drop(index, excess, beside, noise), right.drop(index, excess, beside, noise))
     Outline {
       excess,
       spread: stats.spread(alike_levels(levels, index)) else 0.0,
       is_alone: first_alike(levels, index) != index % 2,
       ends: [left.wall(index, noise), right.wall(index, noise)],
       evident: excess.sign() * drop,
-      width: band_width(excesses, index),
+      width: beside[1] - beside[0] - 1,
       band_ends: [left.band(index, noise), right.band(index, noise)],
     }
   })
 }
 
-// How many lines side by side, with this one among them, have over half of its excess.
-fn band_width(excesses: [F64], index: Int) -> Int {
-  var width = 1
-  for step in [-1, 1] {
+// The nearest lines above and below this one that have no more than half of its excess. Those
+// between them make up its band.
+fn beside_band(excesses: [F64], index: Int) -> [Int; 2] {
+  arrays.map([-1, 1], step => {
     var other = index + step
-    while excesses.get(other) is some(excess) and excess / excesses[index] > 0.5 {
-      width += 1
-      other += step
-    }
-  }
-
-  width
+    while excesses.get(other) is some(excess) and excess / excesses[index] > 0.5 { other += step }
+    other
+  })
 }
 
 // An instrument reads differently each way, so a line is compared with the others that go its way.
@@ -96,22 +95,24 @@ pub fn alike_levels(levels: [F64?], index: Int) -> List<F64> {
   alike
 }
 
-// The lines near one edge of a square. Each starts at the edge, and goes in for twice `length`.
+// The lines as they're seen from one edge of a square. Each starts at the edge.
 type Ends {
-  heights: List<List<F64?>>,  // above the line's level
+  whole: List<List<F64?>>,    // above the line's level
+  heights: List<List<F64?>>,  // the same for twice `length`, less what all of the ends share
   length: Int,                // how many readings make a line's end
 }
 
 fn Ends.new(lines: [List<F64?>], levels: [F64?], side: Side) -> Ends {
   length = max(5, lines[0].size / 5)
-  heights = List.filled_by(lines.size, index => {
+  whole = List.filled_by(lines.size, index => {
     values = if side is :left { lines[index] } else { lines[index].reversed() }
-    lowered(values.first_items(2 * length), levels[index] else 0.0)
+    lowered(values, levels[index] else 0.0)
   })
 
   // A slope raises every line's end, so it doesn't count.
-  shared = stats.in_common(heights.filter_map(line => median_of(line.first_items(length)))) else 0.0
-  Ends { heights: heights.map(line => lowered(line, shared)), length }
+  shared = stats.in_common(whole.filter_map(line => median_of(line.first_items(length)))) else 0.0
+  heights = whole.map(line => lowered(line.first_items(2 * length), shared))
+  Ends { whole, heights, length }
 }
 
 fn lowered(values: [F64?], amount: F64) -> List<F64?> {
@@ -156,18 +157,41 @@ fn Ends.covered(self, index: Int, height: F64) -> Int {
 }
 
 // How far a line with this excess goes back toward the other lines at its end.
-fn Ends.drop(self, index: Int, excess: F64, noise: Noise) -> F64 {
+fn Ends.drop(self, index: Int, excess: F64, beside: [Int; 2], noise: Noise) -> F64 {
   sign = excess.sign()
 
   // An end that overshoots, and comes no nearer to the other lines, isn't ground. It's iron, or a
   // wall on a striped line.
   most = 2.0 * excess.abs()
 
-  // A wall may stop just short of the edge.
+  // A wall may stop just short of unsurveyed ground.
+  if @last_before_blanks(index, beside) is some(height) {
+    seen = -sign * height
+    if seen >= least_hidden_drop * noise.deviation and excess.abs() / 2.0 < seen < most {
+      return seen
+    }
+  }
+
+  // Or just short of the edge.
   last = -sign * (@heights[index][0] else 0.0)
   is_clear = last >= least_lone_drop * noise.deviation and excess.abs() / 2.0 < last < most
   if is_clear and not @is_crossing(index, -sign * last) { return last }
 
   drop = -sign * @wall(index, noise)
   if least_drop * noise.deviation <= drop < most { drop } else { 0.0 }
+}
+
+// The height of a line's outermost reading, if its end has blanks. Returns none if a line beside
+// its band shares that height, since it then belongs to something that crosses them.
+fn Ends.last_before_blanks(self, index: Int, beside: [Int; 2]) -> F64? {
+  if @whole[index].first_items(@length).all(slot => slot is not none) { return none }
+  position = try @whole[index].find_where(slot => slot is not none)
+  height = try @whole[index][position]
+  is_shared = beside.any(other => @first_from(other, position) is some(own) and own / height > 0.5)
+  if is_shared { none } else { height }
+}
+
+// The height of a line's first reading from this position inward.
+fn Ends.first_from(self, index: Int, position: Int) -> F64? {
+  try (try @whole.get(index))[position..].first_where(slot => slot is not none)
 }
