@@ -84,3 +84,13 @@ test "a line that doesn't carry on is still a stripe, if just its last two readi
 
   expect clean(survey).squares[1].lines[10].at(0)?.stripe == 20
 }
+
+test "a wall behind a hedge isn't a mismatch" {
+  survey = site(2, 1, :coarse, (x, _) => {
+    if x < 20 { 50 } else if x < 24 { none } else if x == 24 { 78 } else { 58 }
+  })
+
+  cleaned = clean(survey)
+  expect cleaned.squares.map(square => square.readings()[0].mismatch) == [-4, 4]
+  expect cleaned.readings().all(reading => reading.removed() == reading.mismatch)
+}
