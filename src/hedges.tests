@@ -1,5 +1,6 @@
 // These tests leave ground unsurveyed beside a wall. The blanks mustn't change what's made of it.
 import ./cleaning { clean }
+import ./reading { Value }
 import ./sketches { Spacing, site }
 
 test "a wall that ends a reading or two short of blanks is kept" {
@@ -93,4 +94,49 @@ test "a wall behind a hedge isn't a mismatch" {
   cleaned = clean(survey)
   expect cleaned.squares.map(square => square.readings()[0].mismatch) == [-4, 4]
   expect cleaned.readings().all(reading => reading.removed() == reading.mismatch)
+}
+
+// These are in quarters of a meter, which are rounded down to whole cells.
+type WallStart = Int where -24 <= it <= 24
+type WallWidth = Int where 1 <= it <= 8
+type HedgeStart = Int where -16 <= it <= 12
+type HedgeWidth = Int where 4 <= it <= 24
+type Mismatch = Int where -30 <= it <= 30
+
+// A wall, and a hedge within four meters of the edge between two squares. They run beside that
+// edge, on either side of it.
+data Border {
+  spacing: Spacing,
+  is_downward: Bool,
+  wall: (WallStart, WallWidth),
+  hedge: (HedgeStart, HedgeWidth),
+  is_ditch: Bool,
+}
+
+fn Border.step(self, mismatch: Int) -> Value {
+  cells = if @is_downward { @spacing.lines } else { @spacing.readings }
+  (columns, rows) = if @is_downward { (1, 2) } else { (2, 1) }
+  survey = site(columns, rows, @spacing, (x, y) => {
+    at = (if @is_downward { y } else { x }) - cells
+    if covers(@hedge, at, cells) { return none }
+    ground = if at < 0 { 50 } else { 50 + mismatch }
+    if not covers(@wall, at, cells) { return ground }
+    if @is_ditch { ground - 20 } else { ground + 20 }
+  })
+
+  // A wall along whole lines would be leveled as stripes.
+  squares = clean(survey, cleaning.Options { skipped: [:stripes] }).squares
+  squares[1].readings()[0].mismatch - squares[0].readings()[0].mismatch
+}
+
+fn covers(strip: (Int, Int), at: Int, cells: Int) -> Bool {
+  0 <= at - strip.0 * cells / 80 < strip.1 * cells / 80
+}
+
+test "just the mismatch is removed, wherever a hedge and a wall lie beside the edge" (
+  border: Border,
+  mismatch: Mismatch,
+) {
+  set_time_limit(120s)
+  expect border.step(mismatch) == Value(mismatch)
 }
