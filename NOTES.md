@@ -49,8 +49,9 @@ None.
 - Something five or more lines wide only carries on from a band of at least four lines that are all
   high, or all low. It doesn't excuse a stripe on a single line.
 - The step between two squares is measured over a fifth of each, or five readings if that's more.
-  If both are mostly plain ground, and that shows a clearly different step along over a quarter of
-  their edge, that step counts instead.
+  Where that has blanks, it's measured over a quarter of a square's worth of readings on each side,
+  however far in they lie. If both squares are mostly plain ground, and that shows a clearly different
+  step along over a quarter of their edge, that step counts instead.
 - Where a road, a ditch or a floor that's over two meters wide stops right at a square's edge, along
   most of it, the readings that touch are matched. So the squares beyond are raised or lowered by its
   height, as they would be for a terrace.

@@ -140,3 +140,11 @@ test "just the mismatch is removed, wherever a hedge and a wall lie beside the e
   set_time_limit(120s)
   expect border.step(mismatch) == Value(mismatch)
 }
+
+test "iron that's the only reading near an edge is tamed, and isn't a mismatch" {
+  survey = site(2, 1, :coarse, (x, y) => {
+    if (x, y) == (24, 10) { 400 } else if 20 <= x < 25 { none } else { 50 }
+  })
+
+  expect clean(survey).readings().all(reading => reading.cleaned == 50)
+}

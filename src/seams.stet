@@ -121,10 +121,22 @@ data Sides { before: List<List<F64?>>, after: List<List<F64?>> }
 
 // The step in each transect that has readings on both sides within this depth.
 fn Sides.steps(self, depth: Size, noise: Noise) -> List<F64> {
-  stats.differences(
-    @after.map(values => stats.typical(surveyed(values.first_items(depth)), noise.deviation)),
-    @before.map(values => stats.typical(surveyed(values.first_items(depth)), noise.deviation)),
-  )
+  var steps = List<F64>()
+  for index, before in @before {
+    sides = [before, @after[index]]
+    found = sides.map(values => surveyed(values.first_items(depth)).size)
+    if found.has(0) { continue }
+
+    // Blanks could leave little but a wall within the depth. So if there are any, this takes a
+    // quarter of a square's worth of readings, however far in they lie.
+    has_blanks = found.any(count => count < depth)
+    count = if has_blanks { max(depth, before.size / 4) } else { depth }
+    levels =
+      sides.map(values => stats.typical(surveyed(values).first_items(count), noise.deviation))
+    if (levels[0], levels[1]) is (some(from), some(to)) { steps.push(to - from) }
+  }
+
+  steps
 }
 
 // The step between the squares' plain ground. The ground may really be higher in one of them, so
