@@ -26,16 +26,36 @@ pub fn find(square: Square, noise: Noise, max_shift: Size) -> List<Int> {
 
   // Most of a line has to stay beside its neighbors, or there's nothing to judge it by.
   reach = min(max_shift, readings / 3)
+  if reach == 0 { return List.filled(square.lines.size, 0) }
+
+  max_lag = 3 * reach
   edges = edge_strengths(square, noise)
-  pairs = List.filled_by(edges.size - 1, above => Pair(edges[above], edges[above + 1], 3 * reach))
-  chance = F64(readings).sqrt()
-  plain = cheapest_shifts(pairs, reach, 0, chance)
-  habit = habitual_shift(pairs, reach, chance)
-  if habit == 0 { return plain.shifts }
+  pairs = List.filled_by(edges.size - 1, above => Pair(edges[above], edges[above + 1], max_lag))
+  search = Search { pairs, reach, max_lag, chance: F64(readings).sqrt() }
+  search.best_proposal().shifts
+}
+
+type Search {
+  pairs: List<Pair>,
+  reach: Size,  // how far a line may be moved
+
+  // How far apart two lines' edges are compared. A wall may slant by all of that, or else shifts
+  // would be proposed to make up the rest of a steep slant.
+  max_lag: Size,
+  chance: F64,  // the score that two lines of noise get
+}
+
+// The shifts that would put the lines in step.
+data Proposal { shifts: List<Int>, cost: F64 }
+
+fn Search.best_proposal(self) -> Proposal {
+  plain = @cheapest_shifts(0)
+  habit = @habitual_shift()
+  if habit == 0 { return plain }
 
   // A few stray lines can look like a habit, so it has to explain the square better than they do.
-  habitual = cheapest_shifts(pairs, reach, habit, chance)
-  if habitual.cost + shift_price * chance < plain.cost { habitual.shifts } else { plain.shifts }
+  habitual = @cheapest_shifts(habit)
+  if habitual.cost + shift_price * @chance < plain.cost { habitual } else { plain }
 }
 
 // How steeply each line rises at each position, in standard deviations of plain ground.
@@ -75,21 +95,23 @@ fn side_total(values: [F64?], position: Int, direction: Int) -> F64? {
 type Pair { scores: List<F64>, max_lag: Int }
 
 fn Pair.new(above: [F64], below: [F64], max_lag: Int) -> Pair {
-  var scores = List<F64>()
+  // Shifts can add to a slant. Beyond the lags that are compared, there's no evidence either way.
+  var scores = List.filled(6 * max_lag + 1, 0.0)
   for lag in -max_lag..=max_lag {
     var score = 0.0
     for position in max(lag, 0)..min(above.size + lag, above.size) {
       score += above[position] * below[position - lag]
     }
 
-    scores.push(score)
+    scores[3 * max_lag + lag] = score
   }
 
   Pair { scores, max_lag }
 }
 
-fn Pair.score(self, above_shift: Int, below_shift: Int, slant: Int) -> F64 {
-  @scores[@max_lag + below_shift - above_shift + slant]
+// The score for each slant, from `-max_lag` to `max_lag`, once the lines have been shifted.
+fn Pair.by_slant(self, above_shift: Int, below_shift: Int) -> [F64] {
+  @scores[2 * @max_lag + below_shift - above_shift..][..2 * @max_lag + 1]
 }
 
 fn usual_shift(line_index: Int, habit: Int) -> Int {
@@ -98,20 +120,24 @@ fn usual_shift(line_index: Int, habit: Int) -> Int {
 
 // Some walkers are out of step by the same amount on every return line. Taking all the lines
 // together shows that even where the walls are too faint for any one line to.
-fn habitual_shift(pairs: [Pair], reach: Int, chance: F64) -> Int {
-  price = habit_price * chance * F64(pairs.size).sqrt()
+fn Search.habitual_shift(self) -> Int {
+  price = habit_price * @chance * F64(@pairs.size).sqrt()
   var best = 0, best_score = -F64.infinity()
-  for habit in -reach..=reach {
-    for slant in -reach..=reach {
-      var score = -price * size_factor(habit)
-      for above, pair in pairs {
-        score += pair.score(usual_shift(above, habit), usual_shift(above + 1, habit), slant)
-      }
+  for habit in -@reach..=@reach {
+    // With a steep slant, a habit could be joining one wall to the next. So that costs more.
+    var totals = List.filled_by(2 * @max_lag + 1, index => {
+      -price * size_factor(habit) * (1.0 + 0.05 * F64((index - @max_lag).abs()))
+    })
 
-      if score > best_score {
-        best = habit
-        best_score = score
-      }
+    for above, pair in @pairs {
+      scores = pair.by_slant(usual_shift(above, habit), usual_shift(above + 1, habit))
+      for slant, edit total in totals { total += scores[slant] }
+    }
+
+    score = totals.max() else panic("there's always a slant")
+    if score > best_score {
+      best = habit
+      best_score = score
     }
   }
 
@@ -123,82 +149,55 @@ fn size_factor(shift: Int) -> F64 {
   if shift == 0 { 0.0 } else { 1.0 + 0.01 * F64(shift.abs()) }
 }
 
-// One way to explain the lines so far, and the index of the one that it extends in the line above.
-data Explanation { shift: Int, slant: Int, cost: F64, previous: Int }
+// The cheapest ways to explain the lines so far, if the last has this shift. There's a cost for
+// each slant that the walls might arrive with, in the order of `Pair.by_slant`.
+data Explanation { shift: Int, costs: List<F64>, best_slant: Int, least_cost: F64 }
 
-data Proposal { shifts: List<Int>, cost: F64 }
+fn Explanation.new(shift: Int, take costs: List<F64>) -> Explanation {
+  best_slant = costs.find_min_by(cost => cost) else panic("there's always a slant")
+  Explanation { shift, least_cost: costs[best_slant], best_slant, costs }
+}
 
-fn cheapest_shifts(pairs: [Pair], reach: Size, habit: Int, chance: F64) -> Proposal {
-  claim every shift in result.shifts { -reach <= shift <= reach }
+// The cost of leaving the line with this slant: by keeping it, or by paying to change to it.
+fn Explanation.leaving(self, slant: Int, change_price: F64) -> F64 {
+  min(@costs[slant], @least_cost + change_price)
+}
 
-  choices = 2 * reach + 1
+fn Search.cheapest_shifts(self, habit: Int) -> Proposal {
+  (slants, change_price) = (2 * @max_lag + 1, slant_price * @chance)
+  choices = List.filled_by(2 * @reach + 1, index => index - @reach)
+  first = choices.map(shift => {
+    Explanation(shift, List.filled(slants, shift_price * @chance * size_factor(shift)))
+  })
 
-  // Each line has an explanation for every shift and slant, ordered by shift and then by slant.
-  var lines: List<List<Explanation>> = [
-    List.filled_by(choices * choices, index => {
-      shift = index / choices - reach
-      cost = shift_price * chance * size_factor(shift)
-      Explanation { shift, slant: index % choices - reach, cost, previous: index }
-    }),
-  ]
-
-  for above, pair in pairs {
-    invariant every line in lines {
-      every state in line { -reach <= state.shift <= reach }
-    }
-
+  var lines: List<List<Explanation>> = [first]
+  for above, pair in @pairs {
     usual = usual_shift(above + 1, habit)
-    starts = with_slant_changes(lines[above], choices, slant_price * chance)
-    lines.push(starts.map(state => {
-      price = shift_price * chance * size_factor(state.shift - usual)
-      extensions = List.filled_by(choices, choice => {
-        start = starts[choice * choices + state.slant + reach]
-        cost = start.cost + price - pair.score(start.shift, state.shift, state.slant)
-        Explanation { ..state, cost, previous: start.previous }
-      })
+    lines.push(choices.map(shift => {
+      price = shift_price * @chance * size_factor(shift - usual)
+      var costs = List.filled(slants, F64.infinity())
+      for start in lines[above] {
+        scores = pair.by_slant(start.shift, shift)
+        for slant, edit cost in costs {
+          cost = min(cost, start.leaving(slant, change_price) + price - scores[slant])
+        }
+      }
 
-      extensions[cheapest(extensions)]
+      Explanation(shift, costs)
     }))
   }
 
-  var shifts = List.filled(lines.size, 0), chosen = cheapest(lines[lines.size - 1])
-  cost = lines[lines.size - 1][chosen].cost
-  for index, explanations in reverse lines {
-    invariant every shift in shifts { -reach <= shift <= reach }
+  // Trace the cheapest one back up the square.
+  last = lines[@pairs.size].min_by(end => end.least_cost) else panic("there's always a choice")
+  var shifts = List.filled(lines.size, last.shift), slant = last.best_slant
+  for above, pair in reverse @pairs {
+    chosen = lines[above].min_by(start => {
+      start.leaving(slant, change_price) - pair.by_slant(start.shift, shifts[above + 1])[slant]
+    }) else panic("there's always a choice")
 
-    shifts[index] = explanations[chosen].shift
-    chosen = explanations[chosen].previous
+    shifts[above] = chosen.shift
+    if chosen.leaving(slant, change_price) < chosen.costs[slant] { slant = chosen.best_slant }
   }
 
-  Proposal { shifts, cost }
-}
-
-// The cheapest way to leave a line with each shift and slant: by keeping the slant, or by paying to
-// change it. Each result's `previous` is its index in `explanations`.
-fn with_slant_changes(explanations: [Explanation], choices: Int, price: F64) -> List<Explanation> {
-  claim every start in result {
-    any kept in explanations { kept.shift == start.shift }
-  }
-
-  var starts = List<Explanation>()
-  for first in 0..explanations.size by choices {
-    best = first + cheapest(explanations[first..first + choices])
-    changed_cost = explanations[best].cost + price
-    for index in first..first + choices {
-      kept = explanations[index]
-      starts.push(
-        if kept.cost <= changed_cost {
-          Explanation { ..kept, previous: index }
-        } else {
-          Explanation { ..kept, cost: changed_cost, previous: best }
-        }
-      )
-    }
-  }
-
-  starts
-}
-
-fn cheapest(explanations: [Explanation]) -> Int {
-  explanations.find_min_by(explanation => explanation.cost) else panic("there's always a choice")
+  Proposal { shifts, cost: last.least_cost }
 }
