@@ -68,6 +68,8 @@ None.
 - A reading that a shift carries past its square's edge, or onto unsurveyed ground, stays in the
   table of readings at its new position, but isn't drawn. The ground that it left is shown as a gap,
   and no reading is made up for it. Only smooth.svg shades it, from the readings that it touches.
+- A line isn't moved if its walls already run straight through it and the lines on either side, to
+  within half a reading, and moving it would make no more of them straight.
 - A line's agreement with its neighbors is judged by the sum of the absolute differences between its
   cleaned values and those of the lines on either side, in the same square. The shifted and the
   unshifted line are compared over the same ground.

@@ -6,6 +6,7 @@
 // the cheapest explanation of the whole square by the Viterbi algorithm.
 import ./noise { Noise }
 import ./stats
+import ./straightness { Move }
 import ./survey { Square, is_return_line }
 
 // In standard deviations. An edge counts for no more than this, so that iron can't outvote walls.
@@ -15,6 +16,9 @@ const strongest_edge = 6.0
 const shift_price = 11.0
 const slant_price = 15.0
 const habit_price = 5.0
+
+// Lines are compared at least this many cells out of step, however little they're allowed to move.
+const least_max_lag = 24
 
 // Returns how many cells to move each line to the right.
 pub fn find(square: Square, noise: Noise, max_shift: Size) -> List<Int> {
@@ -28,14 +32,16 @@ pub fn find(square: Square, noise: Noise, max_shift: Size) -> List<Int> {
   reach = min(max_shift, readings / 3)
   if reach == 0 { return List.filled(square.lines.size, 0) }
 
-  max_lag = 3 * reach
+  max_lag = min(max(3 * reach, least_max_lag), readings)
   edges = edge_strengths(square, noise)
   pairs = List.filled_by(edges.size - 1, above => Pair(edges[above], edges[above + 1], max_lag))
-  search = Search { pairs, reach, max_lag, chance: F64(readings).sqrt() }
-  search.best_proposal().shifts
+  search = Search { edges, pairs, reach, max_lag, chance: F64(readings).sqrt() }
+  proposal = search.best_proposal()
+  List.filled_by(edges.size, index => search.checked_shift(proposal, index))
 }
 
 type Search {
+  edges: List<List<F64>>,
   pairs: List<Pair>,
   reach: Size,  // how far a line may be moved
 
@@ -46,16 +52,41 @@ type Search {
 }
 
 // The shifts that would put the lines in step.
-data Proposal { shifts: List<Int>, cost: F64 }
+data Proposal { habit: Int, shifts: List<Int>, cost: F64 }
 
 fn Search.best_proposal(self) -> Proposal {
   plain = @cheapest_shifts(0)
   habit = @habitual_shift()
   if habit == 0 { return plain }
 
-  // A few stray lines can look like a habit, so it has to explain the square better than they do.
+  // Two walls that meet at a corner can look like a habit, but it would bend them.
+  moves = List.filled_by(@edges.size, index => {
+    Move { edges: @edges[index], from: 0, to: usual_shift(index, habit) }
+  })
+
+  if straightness.compare(moves, @max_lag).is_clearly_worse() { return plain }
+
+  // So can a few stray lines, so it has to explain the square better than they do.
   habitual = @cheapest_shifts(habit)
   if habitual.cost + shift_price * @chance < plain.cost { habitual } else { plain }
+}
+
+// The search follows one slant at a time, in whole cells. So it can take a corner, or a slant that
+// falls between two of those, for a stray line. A real one is bent out of its walls.
+fn Search.checked_shift(self, proposal: Proposal, index: Int) -> Int {
+  (usual, shift) = (usual_shift(index, proposal.habit), proposal.shifts[index])
+  if shift == usual or @is_in_step(proposal, index) { usual } else { shift }
+}
+
+// Whether the walls are as straight without the proposal's strays, around this line.
+fn Search.is_in_step(self, proposal: Proposal, index: Int) -> Bool {
+  var moves = List<Move>()
+  for other in index - 2..=index + 2 {
+    edges = @edges.get(other) else continue
+    moves.push(Move { edges, from: usual_shift(other, proposal.habit), to: proposal.shifts[other] })
+  }
+
+  straightness.compare(moves, @max_lag).is_needless()
 }
 
 // How steeply each line rises at each position, in standard deviations of plain ground.
@@ -199,5 +230,5 @@ fn Search.cheapest_shifts(self, habit: Int) -> Proposal {
     if chosen.leaving(slant, change_price) < chosen.costs[slant] { slant = chosen.best_slant }
   }
 
-  Proposal { shifts, cost: last.least_cost }
+  Proposal { habit, shifts, cost: last.least_cost }
 }

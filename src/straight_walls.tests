@@ -2,7 +2,9 @@
 import random
 import ./buried_villa { bury_villa }
 import ./cleaning { Options, clean }
+import ./noise { Noise }
 import ./sketches { Spacing, site }
+import ./stagger
 import ./survey { Survey }
 
 // The shift of each line in each square.
@@ -57,4 +59,15 @@ test "villas with strong walls and no stagger seldom have a line moved" {
   }
 
   expect moved.all(count => count < 3) and moved.sum() <= 5
+}
+
+test "a line that's out of step is still found, in a wall with a steep slant" {
+  (line, late) = (each(4, 9), each(-3, 2))
+  survey = site(1, 1, :dense, (x, y) => {
+    ground = x - if y == line { late } else { 0 }
+    if 0 <= ground - 7 * y < 16 { 70 } else { 50 }
+  })
+
+  proposed = stagger.find(survey.squares[0], Noise.measure(survey), 4)
+  expect proposed == List.filled_by(20, index => if index == line { -late } else { 0 })
 }
