@@ -71,3 +71,13 @@ test "a line that's out of step is still found, in a wall with a steep slant" {
   proposed = stagger.find(survey.squares[0], Noise.measure(survey), 4)
   expect proposed == List.filled_by(20, index => if index == line { -late } else { 0 })
 }
+
+test "return lines that lag by more than the limit go as far as they can, and the rest stay" {
+  survey = site(1, 2, :fine, (x, y) => {
+    lag = if y < 20 and y % 2 == 1 { 6 } else { 0 }
+    if 10 <= (x - lag) % 25 < 14 { 70 } else { 50 }
+  })
+
+  expect shifts_in(survey) == [List.filled_by(20, y => -4 * (y % 2)), List.filled(20, 0)]
+  expect shifts_in(survey, max_shift: 6)[0] == List.filled_by(20, y => -6 * (y % 2))
+}
