@@ -81,3 +81,25 @@ test "return lines that lag by more than the limit go as far as they can, and th
   expect shifts_in(survey) == [List.filled_by(20, y => -4 * (y % 2)), List.filled(20, 0)]
   expect shifts_in(survey, max_shift: 6)[0] == List.filled_by(20, y => -6 * (y % 2))
 }
+
+// Every return line is out of step by up to two meters, either way.
+test "if every second line is out of step, only the return lines move, and only toward their place" {
+  set_time_limit(120s)
+  (spacing, count, max_shift) = (each(Spacing.all), each(1, 3), each(1, 4, 8))
+  meter = spacing.readings / 20
+  for degrees in [65, 90, 100] {
+    walls = Walls { spacing, degrees, count }
+    for lag in -2 * meter..=2 * meter {
+      survey = site(1, 1, spacing, (x, y) => walls.value(x + y % 2 * lag, y))
+      allowed = lag.clamp(-max_shift, max_shift)
+
+      // It's sure to help if it makes a wall that's square to the lines overlap itself more.
+      is_sure_to_help = degrees == 90 and (lag - allowed).abs() < meter
+      for y, shift in shifts_in(survey, max_shift)[0] {
+        expected = y % 2 * allowed
+        if shift == 0 and not is_sure_to_help { continue }
+        expect (degrees, lag, y, shift) == (degrees, lag, y, expected)
+      }
+    }
+  }
+}
