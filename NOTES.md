@@ -27,6 +27,9 @@ None.
 11. Smoothing changes no other picture, and nothing in the table of readings.
 12. No quarter of a cell in smooth.svg is darker than the darkest reading that it's taken from, or
     paler than the palest.
+13. If every second line is out of step, only the return lines move. If they're out by more than
+    `--max-shift`, they go as far as it allows, where that improves their agreement. The limits of
+    this rule are in README.md, under "Other limits".
 
 ## Other rules
 - The cleaned plan keeps the site's usual level, and isn't moved to zero.
@@ -73,7 +76,7 @@ None.
 - A line's agreement with its neighbors is judged by the sum of the absolute differences between its
   cleaned values and those of the lines on either side, in the same square. The shifted and the
   unshifted line are compared over the same ground.
-- If every second line is out of step, it's the return lines that are moved.
+- An outward line isn't moved if its walls run straight through the outward lines on either side.
 - In readings.csv, `line` and `reading` count from 1 in walking order. `x` and `y` are meters from
   the plan's top left corner, after the shift, and `shift` is in readings to the right. `removed` is
   the sum of `stripe`, `mismatch` and `spike`. A blank has no row.

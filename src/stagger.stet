@@ -37,7 +37,9 @@ pub fn find(square: Square, noise: Noise, max_shift: Size) -> List<Int> {
   pairs = List.filled_by(edges.size - 1, above => Pair(edges[above], edges[above + 1], max_lag))
   search = Search { edges, pairs, reach, max_lag, chance: F64(readings).sqrt() }
   proposal = search.best_proposal()
-  List.filled_by(edges.size, index => search.checked_shift(proposal, index))
+
+  // A line that's further out than it may be moved goes as far as it can.
+  List.filled_by(edges.size, index => search.checked_shift(proposal, index).clamp(-reach, reach))
 }
 
 type Search {
@@ -51,7 +53,7 @@ type Search {
   chance: F64,  // the score that two lines of noise get
 }
 
-// The shifts that would put the lines in step.
+// The shifts that would put the lines in step. A habit can take them beyond the reach.
 data Proposal { habit: Int, shifts: List<Int>, cost: F64 }
 
 fn Search.best_proposal(self) -> Proposal {
@@ -75,13 +77,16 @@ fn Search.best_proposal(self) -> Proposal {
 // falls between two of those, for a stray line. A real one is bent out of its walls.
 fn Search.checked_shift(self, proposal: Proposal, index: Int) -> Int {
   (usual, shift) = (usual_shift(index, proposal.habit), proposal.shifts[index])
-  if shift == usual or @is_in_step(proposal, index) { usual } else { shift }
+  if shift == usual or @is_in_step(proposal, index, stride: 1) { return usual }
+
+  // Outward lines that agree with each other stay, even if the others' habit wasn't recognized.
+  if not is_return_line(index) and @is_in_step(proposal, index, stride: 2) { usual } else { shift }
 }
 
 // Whether the walls are as straight without the proposal's strays, around this line.
-fn Search.is_in_step(self, proposal: Proposal, index: Int) -> Bool {
+fn Search.is_in_step(self, proposal: Proposal, index: Int, stride: Int) -> Bool {
   var moves = List<Move>()
-  for other in index - 2..=index + 2 {
+  for other in index - 2 * stride..=index + 2 * stride by stride {
     edges = @edges.get(other) else continue
     moves.push(Move { edges, from: usual_shift(other, proposal.habit), to: proposal.shifts[other] })
   }
@@ -154,7 +159,7 @@ fn usual_shift(line_index: Int, habit: Int) -> Int {
 fn Search.habitual_shift(self) -> Int {
   price = habit_price * @chance * F64(@pairs.size).sqrt()
   var best = 0, best_score = -F64.infinity()
-  for habit in -@reach..=@reach {
+  for habit in -@max_lag..=@max_lag {
     // With a steep slant, a habit could be joining one wall to the next. So that costs more.
     var totals = List.filled_by(2 * @max_lag + 1, index => {
       -price * size_factor(habit) * (1.0 + 0.05 * F64((index - @max_lag).abs()))
@@ -194,17 +199,22 @@ fn Explanation.leaving(self, slant: Int, change_price: F64) -> F64 {
   min(@costs[slant], @least_cost + change_price)
 }
 
+// The shifts that a line could have, around the nearest to its usual one that it can reach.
+fn Search.choices(self, usual: Int) -> List<Int> {
+  overshoot = usual - usual.clamp(-@reach, @reach)
+  List.filled_by(2 * @reach + 1, index => overshoot + index - @reach)
+}
+
 fn Search.cheapest_shifts(self, habit: Int) -> Proposal {
   (slants, change_price) = (2 * @max_lag + 1, slant_price * @chance)
-  choices = List.filled_by(2 * @reach + 1, index => index - @reach)
-  first = choices.map(shift => {
+  first = @choices(0).map(shift => {
     Explanation(shift, List.filled(slants, shift_price * @chance * size_factor(shift)))
   })
 
   var lines: List<List<Explanation>> = [first]
   for above, pair in @pairs {
     usual = usual_shift(above + 1, habit)
-    lines.push(choices.map(shift => {
+    lines.push(@choices(usual).map(shift => {
       price = shift_price * @chance * size_factor(shift - usual)
       var costs = List.filled(slants, F64.infinity())
       for start in lines[above] {
