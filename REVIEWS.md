@@ -1,5 +1,7 @@
 # Reviews
-The owner has settled every question below in favor of the program as it was built.
+The owner has settled every question below in favor of the program as it was built. Three bugs
+are still open: the first review's 4, and the second's 5 and 6. The second's 3 is fixed behind a hedge,
+and its sliver is now a limit in README.md. The rest are fixed.
 
 ## 2027-01-08, at 5c4cd38
 Four bugs, all in what the cleaning guesses. These were tried too, and showed none:
