@@ -1,10 +1,9 @@
 // Measures what each line of a square shows of a wall that runs along it. A ditch counts as a wall
 // whose height is below zero.
-import arrays
 import ./noise { Noise }
 import ./stats
 
-// In standard deviations: how far a line's end has to drop for a wall to be seen to stop there, and
+// In standard deviations: how far a line's end has to drop for a wall to be seen to stop there,
 // how far if only its last reading does, and how far if blanks hide the rest of the drop.
 const least_drop = 1.5
 const least_lone_drop = 6.0
@@ -51,7 +50,7 @@ pub fn measure(lines: [List<F64?>], levels: [F64?], noise: Noise) -> List<Outlin
 
   List.filled_by(lines.size, index => {
     excess = excesses[index]
-    beside = beside_band(excesses, index)
+    beside = [beside_band(excesses, index, -1), beside_band(excesses, index, 1)]
     drop = max(left.drop(index, excess, beside, noise), right.drop(index, excess, beside, noise))
     Outline {
       excess,
@@ -65,14 +64,12 @@ pub fn measure(lines: [List<F64?>], levels: [F64?], noise: Noise) -> List<Outlin
   })
 }
 
-// The nearest lines above and below this one that have no more than half of its excess. Those
-// between them make up its band.
-fn beside_band(excesses: [F64], index: Int) -> [Int; 2] {
-  arrays.map([-1, 1], step => {
-    var other = index + step
-    while excesses.get(other) is some(excess) and excess / excesses[index] > 0.5 { other += step }
-    other
-  })
+// The nearest line in this direction that has no more than half of this one's excess. The lines
+// between two of those make up a band.
+fn beside_band(excesses: [F64], index: Int, step: Int) -> Int {
+  var other = index + step
+  while excesses.get(other) is some(excess) and excess / excesses[index] > 0.5 { other += step }
+  other
 }
 
 // An instrument reads differently each way, so a line is compared with the others that go its way.
