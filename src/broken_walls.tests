@@ -94,10 +94,7 @@ fn BrokenWall.survey(self) -> Survey {
   })
 }
 
-test "just the iron is tamed, wherever a long wall runs and however it's broken" (
-  wall: BrokenWall,
-) {
-  set_time_limit(120s)
+fn check_only_iron_is_tamed(wall: BrokenWall) {
   for reading in clean(wall.survey()).readings() {
     if reading.original == 400 {
       expect 30 <= reading.cleaned <= 70
@@ -105,6 +102,24 @@ test "just the iron is tamed, wherever a long wall runs and however it's broken"
       expect reading.cleaned == reading.original
     }
   }
+}
+
+test "just the iron is tamed, wherever a long wall runs and however it's broken" (
+  wall: BrokenWall,
+) {
+  set_time_limit(120s)
+  check_only_iron_is_tamed(wall)
+}
+
+test "a wall that steps a meter aside between two readings is still followed" {
+  check_only_iron_is_tamed(BrokenWall {
+    spacing: :close,
+    heading: :shallow,
+    length: 10,
+    is_ditch: false,
+    first: (1, :doorway),
+    second: (7, :iron),
+  })
 }
 
 test "a row of iron posts two meters apart isn't a wall with doorways, even along a hedge" {

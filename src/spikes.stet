@@ -210,10 +210,10 @@ data Course {
   length: Int,   // of a long wall
 }
 
-// How far to one side a wall may be, if it was last seen this many steps back. A wall that slants
-// by over 45 degrees is left to the other course.
+// How far to one side a wall may be, if it was last seen this many steps back. That's a meter, and
+// a little more past a doorway. A wall that slants by over 45 degrees is left to the other course.
 fn Course.slack(self, steps: Int) -> Int {
-  @stagger + (min(steps, @ahead + 1) * @aside).ceil_div(@ahead)
+  @stagger + (steps.clamp(@ahead, @ahead + 1) * @aside).ceil_div(@ahead)
 }
 
 // Down the lines, and along them. No wall is long unless the rings would keep it without its
