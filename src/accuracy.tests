@@ -3,20 +3,15 @@
 import random { Rng }
 import ./buried_villa { bury_villa, from_middle }
 import ./cleaning { clean }
-import ./reading { Reading, Value }
+import ./sketches { Spacing, cut_into_squares, displayed }
 import ./stats
-import ./survey { Line, Shape, Square, Survey }
+import ./survey { Survey }
 import ./villa { uniform }
 
 const noise = 1.5
 
-// In a square of 20 meters.
-table Spacing | lines: Size | readings: Size {
-  coarse      | 20          | 20
-  medium      | 20          | 40
-  fine        | 20          | 80
-  finest      | 40          | 80
-}
+// A spacing's position here is part of its sites' seeds, so add any new one at the end.
+const club_spacings: [Spacing; 4] = [:coarse, :medium, :fine, :close]
 
 type Ground =
   | level
@@ -99,21 +94,7 @@ fn Field.walk(
 }
 
 fn Field.survey(self) -> Survey {
-  shape = Shape { side: 20.0, lines: @spacing.lines, readings: @spacing.readings }
-  squares = List.filled_by(9, index => {
-    (column, row) = (index % 3, index / 3)
-    lines = @readings[row * shape.lines..][..shape.lines].map(line => Line {
-      readings: line[column * shape.readings..][..shape.readings].map(slot => slot.map(displayed)),
-    })
-
-    Square { name: "S{index + 1}", column, row, lines }
-  })
-
-  Survey { title: "Field", unit: "ohm", bearing: 90.0, shape, columns: 3, rows: 3, squares }
-}
-
-fn displayed(value: F64) -> Reading {
-  Reading(Value.units(100_000 * ((10.0 * value).round().to_int() else panic("it's small"))))
+  cut_into_squares(3, 3, @spacing.shape(), (x, y) => displayed(try @readings[y][x]))
 }
 
 // How far a plan is from the truth.
@@ -181,8 +162,9 @@ fn scores(
   angles: [Int],
   walker: Walker = Walker {},
 ) -> List<Score> {
+  position = club_spacings.find(spacing) else panic("it's a club's spacing")
   angles.map(degrees => {
-    var rng = random.new(1000 * Int(spacing) + 100 * Int(ground) + degrees)
+    var rng = random.new(1000 * position + 100 * Int(ground) + degrees)
     Field.walk(edit rng, spacing, ground, degrees, walker).score()
   })
 }
@@ -190,7 +172,7 @@ fn scores(
 // Noise alone leaves the usual line of n readings out by about 0.7 * noise / sqrt(n).
 test "on level ground, no site has a false wall at any angle" {
   set_time_limit(120s)
-  spacing = each(Spacing.all)
+  spacing = each(club_spacings)
   angles = [-4, -3, -2, -1, 0, 1, 2, 3, 4, 6, -8, 12, -18, 25, -35, 45, -55, 65, -80, 87, -89, 90]
   for score in scores(spacing, :level, angles) {
     expect score.worst_line() < 2.0 * noise
@@ -203,7 +185,7 @@ test "on level ground, no site has a false wall at any angle" {
 // Noise alone leaves a site's worst reading out by about 6.5.
 test "in any kind of ground, the plan has the walls and nothing else" {
   set_time_limit(120s)
-  spacing = each(Spacing.all)
+  spacing = each(club_spacings)
   ground = each(Ground.all.filter(ground => ground is not :level))
   sites = scores(spacing, ground, [0, 1, -2, 3, -6, 10, -20, 45, -70, 87, 90])
 
@@ -227,7 +209,7 @@ test "in any kind of ground, the plan has the walls and nothing else" {
 test "strong stray stripes are leveled, apart from a few that pass for walls" {
   set_time_limit(120s)
   angles = [0, 1, -2, 3, -6, 10, -20, 45, -70, 87, 90]
-  sites = scores(each(Spacing.all), :level, angles, Walker { stray_share: 0.15 })
+  sites = scores(each(club_spacings), :level, angles, Walker { stray_share: 0.15 })
   stripes = sites.flat_map(score => score.stripes)
   expect stripes.count(stripe => stripe > 2.0 * noise) * 180 < stripes.size
   expect sites.sum(score => score.lost) * 15 < sites.sum(score => score.on_walls)
@@ -237,7 +219,7 @@ test "strong stray stripes are leveled, apart from a few that pass for walls" {
 // often left as they were entered.
 test "late return lines are put back in step where they cross walls squarely" {
   set_time_limit(120s)
-  spacing = each(Spacing.all)
+  spacing = each(club_spacings)
   lag = each(-1, 1) * spacing.readings / 20
   var crossing = 0, mended = 0, disturbed = 0
   for degrees in [0, 3, 70, 90] {

@@ -1,23 +1,15 @@
 // These tests stop a wall at both ends of a line, and see whether the plan joins them up.
 import ./cleaning { clean }
 import ./reading { Value }
-import ./sketches { plan_of, sketch }
+import ./sketches { cut_into_squares, plan_of }
+import ./survey { Shape }
 
 // Three squares of ground that reads 50. From the third line down, a wall runs up to each side of
 // the middle square. `heights` has the left wall's, the middle lines' and the right wall's.
 fn between_walls(heights: [Value; 3], lines: Size = 6, thickness: Int = 1) -> Survey {
-  sketch(List.filled_by(lines, y => {
-    squares = List.filled_by(3, square => {
-      readings = List.filled_by(10, at => {
-        is_raised = 2 <= y < 2 + thickness and 3 <= 10 * square + at < 27
-        if is_raised { (50 + heights[square]).text() } else { "50" }
-      })
-
-      readings.join(" ")
-    })
-
-    squares.join(" | ")
-  }))
+  cut_into_squares(3, 1, Shape { side: F64(lines), lines, readings: 10 }, (x, y) => {
+    if 2 <= y < 2 + thickness and 3 <= x < 27 { 50 + heights[x / 10] } else { 50 }
+  })
 }
 
 test "a line that's a little high between two walls is leveled" {

@@ -2,8 +2,9 @@
 import random { Rng }
 import ./buried_villa { bury_villa }
 import ./cleaning { clean }
-import ./sketches { sketch }
+import ./sketches { cut_into_squares, displayed }
 import ./stats
+import ./survey { Shape }
 import ./villa { uniform }
 
 // Returns each cleaned value less the buried one. All of these have a list for each line of the
@@ -14,11 +15,10 @@ fn errors_after_cleaning(
   width: Int,
   rows: Int,
 ) -> List<List<F64>> {
-  lines = readings.map(line => {
-    line.chunks(width).map(part => part.map(value => value.to_fixed(1)).join(" ")).join(" | ")
-  })
-
-  cleaned = clean(sketch(lines, rows))
+  lines = readings.size / rows
+  shape = Shape { side: F64(lines), lines, readings: width }
+  columns = readings[0].size / width
+  cleaned = clean(cut_into_squares(columns, rows, shape, (x, y) => displayed(readings[y][x])))
   var errors = List.filled(buried.size, List<F64>())
   for square in cleaned.squares {
     for index, line in square.lines {

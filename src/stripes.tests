@@ -1,4 +1,4 @@
-import ./sketches { sketch }
+import ./sketches { site, sketch }
 
 fn stripes_in(lines: [Text]) -> List<Value> {
   survey = sketch(lines)
@@ -222,25 +222,15 @@ test "lines that are high from end to end in every square are stripes, even with
   expect stripes_of(row_of([[(4, whole_wall)], [(line, next)]])) == [(1, 4, 20), (2, line, 20)]
 }
 
-// Three squares of 20 lines, which are level ground apart from what `height` gives.
-fn tall_row(height: fn(Int, Int) -> Int) -> Survey {
-  sketch(List.filled_by(20, y => {
-    squares = List.filled_by(3, square => {
-      List.filled_by(20, at => "{50 + height(20 * square + at, y)}").join(" ")
-    })
-
-    squares.join(" | ")
-  }))
-}
-
 test "a ditch that's five lines wide is kept when it carries on" {
-  expect stripes_of(tall_row((x, y) => if 6 <= y < 11 and 8 <= x < 52 { -20 } else { 0 })) == []
+  survey = site(3, 1, :coarse, (x, y) => if 6 <= y < 11 and 8 <= x < 52 { 30 } else { 50 })
+  expect stripes_of(survey) == []
 }
 
 test "a high line is a stripe if what's beyond it is many lines wide" {
   line = each(5..=11)
-  survey = tall_row((x, y) => {
-    if (x < 20 and y == line) or (20 <= x < 32 and 6 <= y < 11) { 20 } else { 0 }
+  survey = site(3, 1, :coarse, (x, y) => {
+    if (x < 20 and y == line) or (20 <= x < 32 and 6 <= y < 11) { 70 } else { 50 }
   })
 
   expect stripes_of(survey) == [(1, line + 1, 20)]
