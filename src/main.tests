@@ -1,5 +1,6 @@
 // These tests run the real main on a simulated machine.
 import server/scenarios { CommandResult, read_file, run_command, write_file }
+import ./commands { clean_text, saved, summary_of, survey_text, wall_line }
 
 const small_survey = """
   side 2
@@ -37,18 +38,16 @@ test "saves the pictures and a table of the readings" with scenarios {
   })
 }
 
-// The patches of one color that a saved picture paints, as SVG outlines.
+// The patches of one color that a saved picture paints, as SVG paths.
 fn patches_in(name: Str) -> List<Text> {
-  svg = read_file("results/{name}.svg") else panic("the picture was saved")
-  paths = svg.lines().filter(line => line.starts_with("<path fill="))
+  paths = saved("{name}.svg").lines().filter(line => line.starts_with("<path fill="))
   paths.map(path => Text(path.split('"').list()[3]))
 }
 
 test "the plan has the wall, what was removed has the stripe, and the raw picture has both"
     with scenarios {
   with_tool(() => {
-    write_file("wall.txt", "side 2\nlines 2\nreadings 3\nlayout\nA\nsquare A\n0 0 9\n11 2 2")
-    expect run_command("clean wall.txt --out results").exit_code == 0
+    expect clean_text(survey_text("A", [["0 0 9", "11 2 2"]])).exit_code == 0
     expect patches_in("plan") == ["M0 0h2v1H0zM0 1h2v1H0z", "M2 0h1v1H2zM2 1h1v1H2z"]
     expect patches_in("removed") == ["M0 0h3v1H0z", "M0 1h3v1H0z"]
     expect patches_in("raw") == ["M0 0h2v1H0z", "M2 0h1v1H2z", "M0 1h2v1H0z", "M2 1h1v1H2z"]
@@ -66,8 +65,7 @@ test "leaves out the steps that it's told to" with scenarios {
 test "shifts a line no further than it's told to" with scenarios {
   with_tool(() => {
     wall = "0 0 0 0 9 0 0 0 0"
-    lines = "{wall}\n0 0 9 0 0 0 0 0 0\n{wall}"
-    write_file("late.txt", "side 3\nlines 3\nreadings 9\nlayout\nA\nsquare A\n{lines}")
+    write_file("late.txt", survey_text("A", [[wall, "0 0 9 0 0 0 0 0 0", wall]]))
     expect run_command("clean late.txt -o moved --max-shift 2").exit_code == 0
     expect read_file("moved/readings.csv")?.contains("A,2,3,1.5,1.5,-2,yes,9,9,0") == true
     expect run_command("clean late.txt -o fixed --max-shift 0").exit_code == 0
@@ -110,8 +108,7 @@ test "says what's wrong with a survey file" with scenarios {
 
 // Cleans a survey whose squares have two lines of three readings. Its layout starts at line 5.
 fn clean_from_layout(rest: Str) -> CommandResult {
-  write_file("sheet.txt", "side 3\nlines 2\nreadings 3\nlayout\n{rest}")
-  run_command("clean sheet.txt --out results")
+  clean_text("side 3\nlines 2\nreadings 3\nlayout\n{rest}")
 }
 
 test "commas that could mean two things are refused, and nothing is saved" with scenarios {
@@ -192,14 +189,12 @@ fn parse_row(text: Str) -> Row? {
 // Cleans two squares side by side, each given as lines in the order that they were walked. Then it
 // checks the spec's rules on the saved table, using none of the program's code. Returns the number
 // of readings that were shifted.
-fn check_rules(squares: [List<List<Text>>]) -> Int {
-  width = squares[0][0].size
-  var file = "side {width}\nlines {squares[0].size}\nreadings {width}\nlayout\n0 1\n"
+fn check_rules(squares: [List<Text>]) -> Int {
+  width = squares[0][0].words().count()
   var entered = List<(Text, Int, Int, Int, Text)>(), surveyed = Set<(Int, Int)>()
   for number, lines in squares {
-    file.add("square {number}\n{lines.map(words => words.join(" ")).join("\n")}\n")
-    for index, words in lines {
-      for step, word in words {
+    for index, line in lines {
+      for step, word in line.words().list() {
         if word == "." { continue }
         x = number * width + if index % 2 == 0 { step } else { width - 1 - step }
         entered.push(("{number}", index + 1, step + 1, x, word))
@@ -208,11 +203,11 @@ fn check_rules(squares: [List<List<Text>>]) -> Int {
     }
   }
 
-  write_file("any.txt", file)
-  expect run_command("clean any.txt -o results").exit_code == if entered.is_empty() { 1 } else { 0 }
+  result = clean_text(survey_text("0 1", squares, side: width))
+  expect result.exit_code == if entered.is_empty() { 1 } else { 0 }
   if entered.is_empty() { return 0 }
 
-  csv = read_file("results/readings.csv") else panic("the table was saved")
+  csv = saved("readings.csv")
   rows = csv.lines()[1..].map(text => parse_row(text) else panic("a row has numbers"))
   expect rows.map(row => (row.square, row.line, row.step, row.x - row.shift, row.original))
     == entered
@@ -252,17 +247,20 @@ test "the saved table keeps the spec's rules, whatever the readings" (
   readings: Side,
 ) with scenarios {
   squares = List.filled_by(2, square => List.filled_by(lines, line => {
-    List.filled_by(readings, step => {
+    words = List.filled_by(readings, step => {
       Text(entries[((square * lines + line) * readings + step) % entries.size].text)
     })
+
+    words.join(" ")
   }))
 
   with_tool(() => { _ = check_rules(squares) })
 }
 
 test "the saved table keeps the spec's rules when lines are shifted beside blanks" with scenarios {
-  walked = ["0 0 0 0 9 0 0 0 0", "2 . 2 2 2 2 11 2 2", "0 0 0 0 9 0 0 . 0", "0 0 0 0 9 0 0 0 0"]
-  square = walked.map(line => line.words().map(word => Text(word)))
+  square: List<Text> = [
+    "0 0 0 0 9 0 0 0 0", "2 . 2 2 2 2 11 2 2", "0 0 0 0 9 0 0 . 0", "0 0 0 0 9 0 0 0 0",
+  ]
   with_tool(() => { expect check_rules([square, square]) == 16 })
 }
 
@@ -273,30 +271,9 @@ fn level_square(value: Int, lines: Size = 8) -> List<Text> { List.filled(lines, 
 
 // Cleans a row of squares named A1, A2 and so on, whose lines are given as they were walked.
 fn clean_by_hand(squares: [List<Text>], hand: Str, options: Str = "") -> CommandResult {
-  lines = squares[0].size
-  var text = "side {lines}\nlines {lines}\nreadings {squares[0][0].words().count()}\nlayout\n"
-  text.add(List.filled_by(squares.size, index => "A{index + 1}").join(" "))
-  for index, square in squares { text.add("\nsquare A{index + 1}\n{square.join("\n")}") }
-  write_file("site.txt", text)
+  layout = List.filled_by(squares.size, index => "A{index + 1}").join(" ")
   write_file("hand.txt", hand)
-  run_command("clean site.txt --out results --corrections hand.txt {options}")
-}
-
-// What a run prints, given its table's rows and the paragraphs after them.
-fn summary_of(size: Str, rows: [Str], notes: Str) -> CommandResult {
-  CommandResult {
-    stdout: """
-      Survey: {size}
-
-      square  largest stripe  mismatch  readings tamed  lines shifted
-      {rows.join("\n")}
-
-      {notes}
-
-      Saved plan.svg, removed.svg, raw.svg, readings.csv
-
-      """,
-  }
+  clean_text(survey_text(layout, squares), "--corrections hand.txt {options}")
 }
 
 test "a wall that was taken for a stripe is put back by hand" with scenarios {
@@ -311,7 +288,7 @@ test "a wall that was taken for a stripe is put back by hand" with scenarios {
         "A1                   0         0               0              0",
         "A2                   4         0               0              0",
       ],
-      "Corrections by hand: 1",
+      ["Corrections by hand: 1"],
     )
   })
 }
@@ -327,7 +304,7 @@ test "corrections that later ones replace are still counted" with scenarios {
           "A2                   0      7.25               0              0",
           "A3                 1.5        -6               0              0",
         ],
-        "Corrections by hand: 4",
+        ["Corrections by hand: 4"],
       )
   })
 }
@@ -360,7 +337,7 @@ test "a hearth that was taken for iron is kept by hand" with scenarios {
     expect clean_by_hand([square], "keep A1 4-5 2-3\n") == summary_of(
       "100 readings in 1 square",
       ["A1                   0         0               1              0"],
-      "Corrections by hand: 1",
+      ["Corrections by hand: 1"],
     )
   })
 }
@@ -374,7 +351,7 @@ test "iron is tamed by hand even if spikes are skipped" with scenarios {
     expect clean_by_hand([square], "iron A1 2-3 2-4\nkeep A1 2 2\n", "--skip spikes") == summary_of(
       "79 readings in 1 square",
       ["A1                   0         0               4              0"],
-      "Corrections by hand: 2",
+      ["Corrections by hand: 2"],
     )
   })
 }
@@ -396,37 +373,32 @@ test "iron with only blanks around it is refused, and nothing is saved" with sce
 // Lines 2 and 6 are two readings out of step.
 fn staggered_square() -> List<Text> {
   wall_starts = [5, 6, 5, 8, 5, 6, 5, 8]
-  wall_starts.map(start => "{"50 ".repeat(start)}70 70{" 50".repeat(13 - start)}")
+  wall_starts.map(start => wall_line(start, 15))
 }
 
 test "a line is held still by hand" with scenarios {
   with_tool(() => {
-    expect clean_by_hand([staggered_square()], "shift A1 2 0\n")
-      == summary_of(
-        "120 readings in 1 square",
-        ["A1                   0         0               0              1"],
-        """
-          Shifted off the surveyed ground, and only listed in readings.csv: 2 readings
-
-          Corrections by hand: 1
-          """,
-      )
+    expect clean_by_hand([staggered_square()], "shift A1 2 0\n") == summary_of(
+      "120 readings in 1 square",
+      ["A1                   0         0               0              1"],
+      [
+        "Shifted off the surveyed ground, and only listed in readings.csv: 2 readings",
+        "Corrections by hand: 1",
+      ],
+    )
   })
 }
 
 test "our shifts may pass --max-shift, and those that don't help are listed" with scenarios {
   with_tool(() => {
-    expect clean_by_hand([staggered_square()], "shift A1 even -2\n", "--max-shift 0")
-      == summary_of(
-        "120 readings in 1 square",
-        ["A1                   0         0               0              2"],
-        """
-          Shifted off the surveyed ground, and only listed in readings.csv: 4 readings
-
-          Corrections by hand: 1
-          Lines of A1 put back, since shifting didn't help: 4, 8
-          """,
-      )
+    expect clean_by_hand([staggered_square()], "shift A1 even -2\n", "--max-shift 0") == summary_of(
+      "120 readings in 1 square",
+      ["A1                   0         0               0              2"],
+      [
+        "Shifted off the surveyed ground, and only listed in readings.csv: 4 readings",
+        "Corrections by hand: 1\nLines of A1 put back, since shifting didn't help: 4, 8",
+      ],
+    )
   })
 }
 
@@ -454,7 +426,7 @@ test "the table marks what a correction covers, but not a shift that was put bac
 
   with_tool(() => {
     expect clean_by_hand([["0 9 0", "9 5 ."]], hand, "--skip stripes").exit_code == 0
-    csv = read_file("results/readings.csv") else panic("the table was saved")
+    csv = saved("readings.csv")
     expect csv.lines().map(row => row.split(',').list()[13]).join(" ") == "by_hand {marks}"
   })
 }
@@ -467,40 +439,24 @@ const shifts_by_hand = "--skip stagger --corrections hand.txt --smooth"
 // Cleans squares of six lines, each of which meets a wall after the given number of its 12
 // readings.
 fn clean_walls(layout: Str, wall_starts: [[Int; 6]], options: Str) -> CommandResult {
-  var text = "side 6\nlines 6\nreadings 12\nlayout\n{layout}\n"
-  for index, name in layout.words().list() {
-    text.add("square {name}\n")
-    for start in wall_starts[index] {
-      text.add("{"50 ".repeat(start)}70 70{" 50".repeat(10 - start)}\n")
-    }
-  }
-
-  write_file("site.txt", text)
-  run_command("clean site.txt --out results {options}")
-}
-
-// What `clean_walls` prints with --smooth, given how many of each square's lines are shifted.
-fn smooth_summary(size: Str, shifted: [(Str, Int)], paragraphs: [Str]) -> CommandResult {
-  var stdout = "Survey: {size}\n\nsquare  largest stripe  mismatch  readings tamed  lines shifted\n"
-  for (name, lines) in shifted {
-    stdout.add("{name}                   0         0               0              {lines}\n")
-  }
-
-  for paragraph in paragraphs { stdout.add("\n{paragraph}\n") }
-  stdout.add("\nSaved plan.svg, removed.svg, raw.svg, readings.csv, smooth.svg\n")
-  CommandResult { stdout }
+  squares = wall_starts.map(starts => starts.map(start => wall_line(start, 12)))
+  clean_text(survey_text(layout, squares), options)
 }
 
 test "the smooth plan is listed last, and gaps aren't mentioned if there are none" with scenarios {
   with_tool(() => {
-    expect clean_walls("A1", [in_step], "--smooth")
-      == smooth_summary("72 readings in 1 square", [("A1", 0)], [])
+    expect clean_walls("A1", [in_step], "--smooth") == summary_of(
+      "72 readings in 1 square",
+      ["A1                   0         0               0              0"],
+      is_smoothed: true,
+    )
 
     write_file("hand.txt", "shift A1 3 2\n")
-    expect clean_walls("A1", [in_step], "--corrections hand.txt --smooth") == smooth_summary(
+    expect clean_walls("A1", [in_step], "--corrections hand.txt --smooth") == summary_of(
       "72 readings in 1 square",
-      [("A1", 0)],
+      ["A1                   0         0               0              0"],
       ["Corrections by hand: 1\nLines of A1 put back, since shifting didn't help: 3"],
+      is_smoothed: true,
     )
   })
 }
@@ -512,15 +468,16 @@ test "smoothing closes a gap between two lines, and changes no other file" with 
     expect clean_walls("A1", [fourth_line_late], "") == summary_of(
       "72 readings in 1 square",
       ["A1                   0         0               0              1"],
-      shifted_off,
+      [shifted_off],
     )
     expect read_file("results/smooth.svg") is none
 
     without_option = others.map(name => read_file("results/{name}"))
-    expect clean_walls("A1", [fourth_line_late], "--smooth") == smooth_summary(
+    expect clean_walls("A1", [fourth_line_late], "--smooth") == summary_of(
       "72 readings in 1 square",
-      [("A1", 1)],
+      ["A1                   0         0               0              1"],
       [shifted_off, "Gaps closed in smooth.svg: 2 of 2"],
+      is_smoothed: true,
     )
     expect others.map(name => read_file("results/{name}")) == without_option
   })
@@ -529,17 +486,18 @@ test "smoothing closes a gap between two lines, and changes no other file" with 
 test "a gap along the plan's edge stays partly green" with scenarios {
   with_tool(() => {
     write_file("hand.txt", "shift A1 1 2\n")
-    expect clean_walls("A1", [first_line_early], shifts_by_hand) == smooth_summary(
+    expect clean_walls("A1", [first_line_early], shifts_by_hand) == summary_of(
       "72 readings in 1 square",
-      [("A1", 1)],
+      ["A1                   0         0               0              1"],
       [
         "Shifted off the surveyed ground, and only listed in readings.csv: 2 readings",
         "Corrections by hand: 1",
         "Gaps closed in smooth.svg: 0 of 2",
       ],
+      is_smoothed: true,
     )
 
-    svg = read_file("results/smooth.svg") else panic("the picture was saved")
+    svg = saved("smooth.svg")
     expect svg.contains(`<path fill="#b0c496" d="M0 0h3v1H0z"/>`)
     expect svg.contains(">Cleaned plan, corrected by hand, smoothed</text>")
   })
@@ -548,14 +506,18 @@ test "a gap along the plan's edge stays partly green" with scenarios {
 test "a gap is closed from the square above" with scenarios {
   with_tool(() => {
     write_file("hand.txt", "shift B1 1 2\n")
-    expect clean_walls("A1\nB1", [in_step, first_line_early], shifts_by_hand) == smooth_summary(
+    expect clean_walls("A1\nB1", [in_step, first_line_early], shifts_by_hand) == summary_of(
       "144 readings in 2 squares",
-      [("A1", 0), ("B1", 1)],
+      [
+        "A1                   0         0               0              0",
+        "B1                   0         0               0              1",
+      ],
       [
         "Shifted off the surveyed ground, and only listed in readings.csv: 2 readings",
         "Corrections by hand: 1",
         "Gaps closed in smooth.svg: 2 of 2",
       ],
+      is_smoothed: true,
     )
   })
 }
@@ -563,14 +525,18 @@ test "a gap is closed from the square above" with scenarios {
 test "a gap is closed from the square beside it" with scenarios {
   with_tool(() => {
     write_file("hand.txt", "shift A2 1 1\nshift A2 6 2\n")
-    expect clean_walls("A1 A2", [in_step, [4, 5, 5, 5, 5, 7]], shifts_by_hand) == smooth_summary(
+    expect clean_walls("A1 A2", [in_step, [4, 5, 5, 5, 5, 7]], shifts_by_hand) == summary_of(
       "144 readings in 2 squares",
-      [("A1", 0), ("A2", 2)],
+      [
+        "A1                   0         0               0              0",
+        "A2                   0         0               0              2",
+      ],
       [
         "Shifted off the surveyed ground, and only listed in readings.csv: 3 readings",
         "Corrections by hand: 2",
         "Gaps closed in smooth.svg: 1 of 3",
       ],
+      is_smoothed: true,
     )
   })
 }
