@@ -18,6 +18,14 @@ pub fn wall_line(start: Int, readings: Size) -> Text {
   List.filled_by(readings, step => if start <= step < start + 2 { "70" } else { "50" }).join(" ")
 }
 
+// A square's 20 lines, as they were walked. `value` is given a cell's x and y from its top left.
+pub fn walked_square(readings: Size, value: fn(Int, Int) -> Int) -> List<Text> {
+  List.filled_by(20, y => {
+    words = List.filled_by(readings, x => "{value(x, y)}")
+    (if y % 2 == 0 { words } else { words.reversed() }).join(" ")
+  })
+}
+
 // Cleans a survey file that has this text, into the folder that `saved` reads.
 pub fn clean_text(text: Str, options: Str = "") -> CommandResult {
   write_file("site.txt", text)

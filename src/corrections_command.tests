@@ -1,6 +1,6 @@
 // These tests run `clean --corrections`, and look at what it prints and saves.
 import server/scenarios { CommandResult, read_file, run_command, write_file }
-import ./commands { clean_text, saved, summary_of, survey_text, wall_line }
+import ./commands { clean_text, saved, summary_of, survey_text, walked_square, wall_line }
 import ./main { with_tool }
 
 // A line of level ground.
@@ -137,6 +137,24 @@ test "our shifts may pass --max-shift, and those that don't help are listed" wit
         "Shifted off the surveyed ground, and only listed in readings.csv: 4 readings",
         "Corrections by hand: 1\nLines of A1 put back, since shifting didn't help: 4, 8",
       ],
+    )
+  })
+}
+
+test "only the last corrections file is used, and only a line's last shift in it" with scenarios {
+  square = walked_square(20, (x, y) => {
+    wall_start = if y == 4 { 10 } else { 8 }
+    if wall_start <= x < wall_start + 2 { 70 } else { 50 }
+  })
+
+  with_tool(() => {
+    write_file("first.txt", "mismatch A1 5\n")
+    write_file("hand.txt", "shift A1 5 -2\nshift A1 5 1\n")
+    options = "--corrections first.txt --corrections hand.txt"
+    expect clean_text(survey_text("A1", [square]), options) == summary_of(
+      "400 readings in 1 square",
+      ["A1                   0         0               0              0"],
+      ["Corrections by hand: 2\nLines of A1 put back, since shifting didn't help: 5"],
     )
   })
 }

@@ -1,7 +1,7 @@
 // These tests run the real main on a simulated machine, and try its files, options and errors.
 // saved_table.tests, corrections_command.tests and smooth_command.tests run it too.
 import server/scenarios { CommandResult, read_file, run_command, write_file }
-import ./commands { clean_text, saved, survey_text }
+import ./commands { clean_text, saved, summary_of, survey_text, walked_square }
 
 pub const small_survey = """
   side 2
@@ -56,11 +56,84 @@ test "the plan has the wall, what was removed has the stripe, and the raw pictur
   })
 }
 
+test "lists the squares in the layout's order, including one that's all blank" with scenarios {
+  text = """
+    \u{feff}title Long Acre
+    side 2
+    lines 2
+    readings 3
+    layout
+    A1 A2 A3
+    square A3
+    58 58 58
+    58 58 58
+    # A2 was flooded.
+    square A2
+    . . .
+    . . .
+    square A1
+    50 50 50
+    50 50 50
+
+    """
+
+  with_tool(() => {
+    expect clean_text(text.replace("\n", "\r\n")) == CommandResult {
+      stdout: """
+        Long Acre: 12 readings in 3 squares
+
+        square  largest stripe  mismatch  readings tamed  lines shifted
+        A1                   0        -4               0              0
+        A2                   -         -               0              0
+        A3                   0         4               0              0
+
+        Saved plan.svg, removed.svg, raw.svg, readings.csv
+
+        """,
+    }
+  })
+}
+
+test "counts each of a row of iron posts as tamed" with scenarios {
+  posts =
+    walked_square(20, (x, y) => if x == 10 and y % 2 == 0 and 4 <= y <= 16 { 400 } else { 50 })
+  with_tool(() => {
+    expect clean_text(survey_text("A1", [posts])) == summary_of("400 readings in 1 square", [
+      "A1                   0         0               7              0",
+    ])
+  })
+}
+
+test "reports a stripe, but not a wall that ends a reading short of the far edge" with scenarios {
+  first = walked_square(20, (_, y) => if y == 3 { 56 } else if y == 10 { 70 } else { 50 })
+  second = walked_square(20, (x, y) => if y == 10 and x < 19 { 70 } else { 50 })
+  with_tool(() => {
+    expect clean_text(survey_text("A1 A2", [first, second]))
+      == summary_of("800 readings in 2 squares", [
+        "A1                   6         0               0              0",
+        "A2                   0         0               0              0",
+      ])
+  })
+}
+
 test "leaves out the steps that it's told to" with scenarios {
   with_tool(() => {
     expect run_command("clean field.txt -o results --skip stripes --skip spikes").exit_code == 0
     expect read_file("results/readings.csv")?.lines().last() == "A,2,2,1,1.5,0,yes,7,7,0,0,0,0"
     expect run_command("clean field.txt -o results --skip walls").exit_code == 2
+  })
+}
+
+test "still tames iron if stripes and mismatches are both left in" with scenarios {
+  first = walked_square(20, (_, y) => if y == 2 { 51 } else { 50 })
+  second = walked_square(20, (x, y) => if (x, y) == (10, 12) { 400 } else { 58 })
+  text = survey_text("A1 A2", [first, second])
+  with_tool(() => {
+    expect clean_text(text, "--skip stripes --skip squares")
+      == summary_of("800 readings in 2 squares", [
+        "A1                   0         0               0              0",
+        "A2                   0         0               1              0",
+      ])
   })
 }
 
@@ -76,15 +149,34 @@ test "shifts a line no further than it's told to" with scenarios {
   })
 }
 
-test "never overwrites the survey file" with scenarios {
-  with_tool(() => {
-    write_file("readings.csv", small_survey)
-    expect run_command("clean readings.csv --out .") == CommandResult {
-      exit_code: 2,
-      stderr: "villa: readings.csv would overwrite the survey file\n",
-    }
+// It has three walls across the lines, and its return lines are this many readings out of step.
+fn lagging_square(lag: Int) -> List<Text> {
+  walked_square(80, (x, y) => if 10 <= (x - y % 2 * lag) % 25 < 14 { 70 } else { 50 })
+}
 
-    expect read_file("readings.csv") == small_survey
+test "shifts lines past the usual limit if it's allowed to" with scenarios {
+  text = survey_text("A1\nB1", [lagging_square(6), lagging_square(0)])
+  with_tool(() => {
+    expect clean_text(text, "--max-shift 8") == summary_of(
+      "3,200 readings in 2 squares",
+      [
+        "A1                   0         0               0             10",
+        "B1                   0         0               0              0",
+      ],
+      ["Shifted off the surveyed ground, and only listed in readings.csv: 60 readings"],
+    )
+  })
+}
+
+test "never overwrites the survey file" with scenarios {
+  (file, folder, name): (Str, Str, Str) =
+    each(("readings.csv", ".", "readings.csv"), ("out/plan.svg", "out", "plan.svg"))
+  with_tool(() => {
+    write_file(file, small_survey)
+    expect run_command("clean {file} --out {folder}")
+      == CommandResult { exit_code: 2, stderr: "villa: {name} would overwrite the survey file\n" }
+
+    expect read_file(file) == small_survey
   })
 }
 
@@ -92,6 +184,14 @@ test "fails if the results can't be saved" with scenarios {
   with_tool(() => {
     result = run_command("clean field.txt --out field.txt")
     expect result.exit_code == 3 and result.stdout == ""
+  })
+}
+
+test "names a result that can't be saved because a folder is in its place" with scenarios {
+  with_tool(() => {
+    write_file("out/raw.svg/note.txt", "A folder is in the way.\n")
+    result = run_command("clean field.txt --out out")
+    expect result.exit_code == 3 and result.stdout == "" and result.stderr.contains("raw.svg")
   })
 }
 
