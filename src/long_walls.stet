@@ -1,5 +1,6 @@
 // Finds the walls that hide in a line's level. A wall along a whole line looks just like a stripe,
 // until it's seen to carry on into the next square, on the same line or on one beside it.
+import ./grid { Address, Grid, Spot }
 import ./noise { Noise }
 import ./outline { Outline, Side }
 import ./survey { Survey }
@@ -22,7 +23,7 @@ const usual_reach = 4
 // Returns how much of each line's level in each square is a wall, or a ditch if it's below zero.
 pub fn find(survey: Survey, outlines: [List<Outline>], noise: Noise) -> List<List<F64>> {
   walls = outlines.map(lines => List<F64?>.filled(lines.size, none))
-  var search = Search { survey, places: survey.places(), outlines, walls, noise }
+  var search = Search { survey, grid: Grid(survey), outlines, walls, noise }
 
   // A wall that's found in one square can show that the next one has it too, in either direction.
   rightward = List
@@ -37,7 +38,7 @@ pub fn find(survey: Survey, outlines: [List<Outline>], noise: Noise) -> List<Lis
 
 type Search {
   survey: read Survey,
-  places: Map<(Int, Int), Int>,
+  grid: Grid,
   outlines: [List<Outline>],
   walls: List<List<F64?>>,  // the ones that have been found so far
   noise: Noise,
@@ -118,15 +119,16 @@ fn is_about(height: F64, expected: F64) -> Bool { 0.5 < height / expected <= 1.5
 fn Search.edge(self, square: Int, line: Int, side: Side) -> Edge {
   outline = @outlines[square][line]
   sign = outline.excess.sign()
-  (column, row) = (@survey.squares[square].column, @survey.squares[square].row)
   for_band = outline.is_in_band()
-  own_y = row * @survey.shape.lines + line
+
+  // A cell on the line, and one on the same line of the next square.
+  here = @grid.corner(@survey.squares[square]).moved(0, line)
+  there = here.moved(side.step * @survey.shape.readings, 0)
 
   // Blanks can hide the ground on just some of a band's lines, so it may be wider beyond the edge.
-  var widest = @band_width(column, own_y)
-  for y in own_y - 1..=own_y + 1 { widest = max(widest, @band_width(column + side.step, y)) }
+  var widest = @band_width(here)
+  for dy in -1..=1 { widest = max(widest, @band_width(there.moved(0, dy))) }
   reach = usual_reach + widest
-  first = own_y - reach
   var edge = Edge {
     excess: max(outline.excess.abs(), outline.evident.abs()),
     shown: sign * outline.end(side, for_band),
@@ -136,42 +138,37 @@ fn Search.edge(self, square: Int, line: Int, side: Side) -> Edge {
     beyond: [],
   }
 
-  for y in first..=first + 2 * reach {
-    own = max(sign * @end(column, y, side, for_band), 0.0)
+  // The line beside a square's first or last is in another row of squares.
+  for dy in -reach..=reach {
+    (near, far) = (here.moved(0, dy), there.moved(0, dy))
+    own = max(sign * @end(near, side, for_band), 0.0)
     edge.own.push(own)
-    edge.possible.push(max(sign * @unleveled_end(column, y, side, for_band), own))
-    edge.beyond.push(max(sign * @end(column + side.step, y, side.opposite(), for_band), 0.0))
+    edge.possible.push(max(sign * @unleveled_end(near, side, for_band), own))
+    edge.beyond.push(max(sign * @end(far, side.opposite(), for_band), 0.0))
   }
 
   edge
 }
 
-// How many lines are in the band that this one is part of, or 0 if there's none.
-fn Search.band_width(self, column: Int, y: Int) -> Int {
-  (square, line) = @locate(column, y) else return 0
+// How many lines are in the band that this spot's line is part of, or 0 if there's none.
+fn Search.band_width(self, spot: Spot) -> Int {
+  Address { square, line, .. } = @grid.locate(spot) else return 0
   outline = @outlines[square][line]
   if outline.is_in_band() { outline.width } else { 0 }
 }
 
-// The height of the wall that's known to be at a line's end.
-fn Search.end(self, column: Int, y: Int, side: Side, for_band: Bool) -> F64 {
-  (square, line) = @locate(column, y) else return 0.0
+// The height of the wall that's known to be at the end of this spot's line.
+fn Search.end(self, spot: Spot, side: Side, for_band: Bool) -> F64 {
+  Address { square, line, .. } = @grid.locate(spot) else return 0.0
   outline = @outlines[square][line]
   outline.end(side, for_band) + (@walls[square][line] else outline.evident)
 }
 
 // The same, if all of the line's excess turned out to be a wall.
-fn Search.unleveled_end(self, column: Int, y: Int, side: Side, for_band: Bool) -> F64 {
-  (square, line) = @locate(column, y) else return 0.0
+fn Search.unleveled_end(self, spot: Spot, side: Side, for_band: Bool) -> F64 {
+  Address { square, line, .. } = @grid.locate(spot) else return 0.0
   outline = @outlines[square][line]
   outline.end(side, for_band) + outline.excess
-}
-
-// `y` counts lines from the top of the plan, since the line beside a square's first or last is in
-// another row of squares.
-fn Search.locate(self, column: Int, y: Int) -> (Int, Int)? {
-  lines = @survey.shape.lines
-  (try @places.get((column, y.floor_div(lines))), y.floor_mod(lines))
 }
 
 // Where one end of a line meets the next square. If the line is low, everything is turned over, so

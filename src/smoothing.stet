@@ -1,4 +1,5 @@
 // Splits each of the plan's cells into quarters, and blends each quarter with the cells it touches.
+import ./grid { Grid }
 import ./reading { Value }
 import ./shading { Cell, Scale }
 import ./survey { Square, Survey, was_surveyed }
@@ -36,17 +37,17 @@ fn Sources.mean(self) -> Mean? {
 fn Mean.value(self) -> F64 { F64(@total.units) / F64(@weight) / 1e6 }
 
 // A survey whose cells can be looked up across the squares' edges.
-pub type Plan { survey: read Survey, places: Map<(Int, Int), Int> }
+pub type Plan { survey: read Survey, grid: Grid }
 
-pub fn Plan.new(survey: Survey) -> Plan { Plan { survey, places: survey.places() } }
+pub fn Plan.new(survey: Survey) -> Plan { Plan { survey, grid: Grid(survey) } }
 
 // `x` and `y` count cells from the square's top left, and may lie outside it.
 fn Plan.drawn_at(self, square: Square, x: Int, y: Int) -> Value? {
   (width, height) = (@survey.shape.readings, @survey.shape.lines)
   if 0 <= x < width and 0 <= y < height { return square.lines[y].at(x)?.cleaned }
 
-  index = try @places.get((square.column + x.floor_div(width), square.row + y.floor_div(height)))
-  @survey.squares[index].lines[y.floor_mod(height)].at(x.floor_mod(width))?.cleaned
+  cell = try @grid.locate(@grid.corner(square).moved(x, y))
+  @survey.squares[cell.square].lines[cell.line].at(cell.position)?.cleaned
 }
 
 // `x` and `y` count quarters from the square's top left, so there are two of each to a cell.

@@ -1,6 +1,7 @@
 // Finds the spikes that scrap iron causes. A spike is much stronger than the site's walls, and ends
 // within a few meters. A wall carries on, so it crosses every ring that's drawn around a reading.
 // One that has a break in it may miss a ring, but it can still be followed a long way.
+import ./grid { Address, Grid, Spot }
 import ./noise { Noise }
 import ./reading { Value }
 import ./stats
@@ -30,9 +31,6 @@ const most_per_meter = 16.0
 // The amount to remove from one reading. The other fields are indexes.
 pub data Spike { square: Int, line: Int, position: Int, amount: Value }
 
-// A cell of the whole site, counted from its top left corner.
-data Spot { x: Int, y: Int }
-
 // How far a reading is above the ground around it, and how many rings out that carries on for.
 data Bump { background: F64, height: F64, reach: Int }
 
@@ -60,7 +58,8 @@ pub fn find(survey: Survey, noise: Noise) -> List<Spike> {
   }
 
   tamed.filter_map(((spot, value)) => {
-    (square, line, position) = ground.locate(spot) else panic("a spike is in a square")
+    Address { square, line, position } =
+      ground.grid.locate(spot) else panic("a spike is in a square")
     amount = noise.correction(value - try ground.beneath(spot, noise))
     Spike { square, line, position, amount }
   })
@@ -71,7 +70,7 @@ pub fn find(survey: Survey, noise: Noise) -> List<Spike> {
 fn find_peaks(ground: Ground, survey: Survey, noise: Noise) -> (List<Spot>, F64) {
   var heights = List<(Spot, F64)>(), long = List<F64>(), short = List<F64>()
   for square in survey.squares {
-    corner = Spot { x: square.column * ground.width, y: square.row * ground.height }
+    corner = ground.grid.corner(square)
     for line in 0..ground.height {
       for position in 0..ground.width {
         spot = corner.moved(position, line)
@@ -102,11 +101,9 @@ fn count_about(ascending: [F64], height: F64) -> Int {
     - ascending.partition_point(other => other < height / contrast)
 }
 
-fn Spot.moved(self, dx: Int, dy: Int) -> Spot { Spot { x: @x + dx, y: @y + dy } }
-
 // The whole site's values, which can be read across the edges of squares.
 type Ground {
-  places: Map<(Int, Int), Int>,
+  grid: Grid,
   squares: List<List<List<F64?>>>,
   width: Int,  // of a square, in cells
   height: Int,
@@ -119,7 +116,7 @@ fn Ground.new(survey: Survey) -> Ground {
   shape = survey.shape
   lines_per_meter = F64(shape.lines) / shape.side
   Ground {
-    places: survey.places(),
+    grid: Grid(survey),
     squares: survey.squares.map(square => square.lines.map(line => line.values())),
     width: shape.readings,
     height: shape.lines,
@@ -132,18 +129,13 @@ fn Ground.new(survey: Survey) -> Ground {
 // Enough rings to get clear of two pieces of iron that lie side by side.
 fn Ground.cluster_rings(self) -> Int { 2 * @rings }
 
-fn Ground.locate(self, spot: Spot) -> (Int, Int, Int)? {
-  if spot.x < 0 or spot.y < 0 { return none }
-  (try @places.get((spot.x / @width, spot.y / @height)), spot.y % @height, spot.x % @width)
-}
-
 fn Ground.at(self, spot: Spot) -> F64? {
-  (square, line, position) = try @locate(spot)
+  Address { square, line, position } = try @grid.locate(spot)
   @squares[square][line][position]
 }
 
 fn Ground.set_aside(edit self, spot: Spot) {
-  (square, line, position) = @locate(spot) else panic("only a reading is set aside")
+  Address { square, line, position } = @grid.locate(spot) else panic("only a reading is set aside")
   @squares[square][line][position] = none
 }
 
