@@ -3,8 +3,8 @@
 import random { Rng }
 import ./buried_villa { bury_villa, from_middle }
 import ./cleaning { clean }
+import ./plan_errors { Errors, Truth, is_mostly_ground, mean_error, median }
 import ./sketches { Spacing, cut_into_squares, displayed }
-import ./stats
 import ./survey { Survey }
 import ./villa { uniform }
 
@@ -29,12 +29,7 @@ data Walker {
 }
 
 // Each has a list for each line of the whole site, which is three squares by three.
-data Field {
-  spacing: Spacing,
-  walls: List<List<F64>>,
-  readings: List<List<F64?>>,
-  truth: List<List<F64>>,
-}
+data Field { spacing: Spacing, readings: List<List<F64?>>, truth: List<List<Truth>> }
 
 fn Field.walk(
   edit rng: Rng,
@@ -53,7 +48,7 @@ fn Field.walk(
   phase = uniform(edit rng, 0.0, 6.0)
   pond = (uniform(edit rng, -20.0, 20.0), uniform(edit rng, -20.0, 20.0))
   faults = List.filled_by(9, _ => (uniform(edit rng, 40.0, 70.0), uniform(edit rng, -4.0, 4.0)))
-  var field = Field { spacing, walls, readings: [], truth: [] }
+  var field = Field { spacing, readings: [], truth: [] }
   for y in 0..height {
     offsets = List.filled_by(3, column => {
       (zero, heading_error) = faults[y / spacing.lines * 3 + column]
@@ -62,7 +57,7 @@ fn Field.walk(
       zero + F64(y % 2) * heading_error + 0.8 * rng.normal() + stray
     })
 
-    var readings = List<F64?>(), truth = List<F64>()
+    var readings = List<F64?>(), truth = List<Truth>()
     for x in 0..width {
       (east, south) = (from_middle(x, width), from_middle(y, height))
       geology = match ground {
@@ -83,7 +78,7 @@ fn Field.walk(
       readings.push(
         if is_blank { none } else if ground is :whole_units { value.round() } else { value }
       )
-      truth.push(walls[y][x] + geology)
+      truth.push(Truth { wall: walls[y][x], geology })
     }
 
     field.readings.push(readings)
@@ -99,12 +94,12 @@ fn Field.survey(self) -> Survey {
 
 // How far a plan is from the truth.
 data Score {
-  stripes: List<F64> = [],  // how far each line that's mostly ground is out, within its square
-  worst_square: F64 = 0.0,
-  worst_reading: F64 = 0.0,
-  on_walls: Int = 0,
-  lost: Int = 0,  // wall readings that have lost over half their height
-  shifted: Int = 0,
+  stripes: List<F64>,  // how far each line that's mostly ground is out, within its square
+  worst_square: F64,
+  worst_reading: F64,
+  on_walls: Int,
+  lost: Int,  // wall readings that have lost over half their height
+  shifted: Int,
 }
 
 fn Score.worst_line(self) -> F64 { @stripes.max() else panic("there's plain ground") }
@@ -113,47 +108,29 @@ fn Score.usual_line(self) -> F64 { median(@stripes) }
 
 fn Field.score(self) -> Score {
   cleaned = clean(@survey())
+  var errors = Errors(cleaned, :as_entered, (x, y) => @truth[y][x])
 
-  // For each line of each square, each reading's error and the wall that's under it.
-  errors = cleaned.squares.map(square => List.filled_by(square.lines.size, index => {
-    y = square.row * @spacing.lines + index
-    var found = List<(F64, F64)>()
-    for position, slot in square.lines[index].readings {
-      x = square.column * @spacing.readings + position
-      if slot is some(reading) {
-        found.push((F64(reading.cleaned) - @truth[y][x], @walls[y][x]))
-      }
-    }
-
-    found
-  }))
-
-  // The instrument's zero is arbitrary, so the whole plan may be higher or lower than the truth.
-  levels = errors.map(square => median(square.flat_map(line => line.map(pair => pair.0))))
-  zero = median(levels)
-  var score = Score {}
-  score.shifted = cleaned.squares.sum(square => square.lines.count(line => line.shift != 0))
-  for index, square in errors {
-    score.worst_square = max(score.worst_square, (levels[index] - zero).abs())
+  // A square is judged against the usual square, however few readings it has.
+  errors.lower(median(errors.levels()))
+  (levels, readings) = (errors.levels(), errors.readings())
+  var stripes = List<F64>()
+  for index, square in errors.squares {
     for line in square {
-      for (error, wall) in line {
-        score.worst_reading = max(score.worst_reading, (error - zero).abs())
-        if wall.abs() < 10.0 { continue }
-        score.on_walls += 1
-        if (error - zero) / wall < -0.5 { score.lost += 1 }
-      }
-
-      is_mostly_ground = 10 * line.count(((_, wall)) => wall.abs() > 3.0) < 3 * line.size
-      if is_mostly_ground and 2 * line.size >= @spacing.readings {
-        score.stripes.push((line.sum(pair => pair.0) / F64(line.size) - levels[index]).abs())
+      if is_mostly_ground(line) and 2 * line.size >= @spacing.readings {
+        stripes.push((mean_error(line) - levels[index]).abs())
       }
     }
   }
 
-  score
+  Score {
+    stripes,
+    worst_square: levels.map(level => level.abs()).max() else panic("there are squares"),
+    worst_reading: errors.worst(),
+    on_walls: readings.count(reading => reading.is_on_wall()),
+    lost: readings.count(reading => reading.has_lost_wall()),
+    shifted: cleaned.squares.sum(square => square.lines.count(line => line.shift != 0)),
+  }
 }
-
-fn median(values: [F64]) -> F64 { stats.median(values) else panic("it was surveyed") }
 
 // Surveys a site at each of these angles to the lines.
 fn scores(
@@ -227,10 +204,10 @@ test "late return lines are put back in step where they cross walls squarely" {
     field = Field.walk(edit rng, spacing, :level, degrees, Walker { lag })
     for square in clean(field.survey()).squares {
       for index, line in square.lines {
-        walls = field.walls[square.row * spacing.lines + index].chunks(spacing.readings).list()
+        truths = field.truth[square.row * spacing.lines + index].chunks(spacing.readings).list()
         if index % 2 == 0 {
           if line.shift != 0 { disturbed += 1 }
-        } else if walls[square.column].any(wall => wall > 7.0) {
+        } else if truths[square.column].any(truth => truth.wall > 7.0) {
           crossing += 1
           if line.shift == lag { mended += 1 }
         }

@@ -1,3 +1,5 @@
+import ./grid { Grid, Spot }
+import ./plan_errors { Compared, Errors, Truth, mean, mean_error, root_mean_square }
 import ./practice
 import ./sketches { plan_of, sketch }
 import ./survey_file
@@ -38,39 +40,28 @@ test "a step that's skipped changes nothing, and the others still work" (skipped
   expect survey.squares[0].lines.all(line => line.shift == 0) == (skipped is :stagger)
 }
 
-// The cleaned value less the true one, and the true one, for every cell that's drawn.
-fn errors(cleaned: Survey, truth: Survey) -> List<(F64, F64)> {
-  var found = List<(F64, F64)>()
-  for square_index, square in cleaned.squares {
-    for index, line in square.lines {
-      true_values = truth.squares[square_index].lines[index].values()
-      for position, slot in line.values() {
-        if (slot, true_values[position]) is (some(value), some(true_value)) {
-          found.push((value - true_value, true_value))
-        }
-      }
-    }
-  }
+// Compares each reading that's drawn with what a perfect survey has in its cell.
+fn compare(plan: Survey, perfect: Survey) -> List<Compared> {
+  grid = Grid(perfect)
+  errors = Errors(plan, :as_drawn, (x, y) => {
+    cell = grid.locate(Spot { x, y }) else panic("they have the same squares")
+    line = perfect.squares[cell.square].lines[cell.line]
+    Truth { wall: F64(line.at(cell.position)?.original else panic("they have the same blanks")) }
+  })
 
-  // The instrument's zero is arbitrary, so the whole plan may be higher or lower than the truth.
-  zero = found.map(pair => pair.0).sorted_by(error => error)[found.size / 2]
-  found.map(((error, true_value)) => (error - zero, true_value))
+  errors.readings()
 }
-
-fn mean(values: [F64]) -> F64 { values.sum() / F64(values.size) }
 
 // The instrument's own noise is 0.6, and walls are about 6 high.
 test "recovers a practice site's walls" {
   set_time_limit(120s)
   site = practice.invent(each(1..=4))
-  before = errors(site.survey, site.truth)
-  after = errors(clean(site.survey), site.truth)
-  expect mean(before.map(((error, _)) => error * error)).sqrt() > 5.0
-  expect mean(after.map(((error, _)) => error * error)).sqrt() < 0.85
-  expect after.count(((error, _)) => error.abs() > 3.0) < after.size / 200
-
-  on_walls = after.filter(((_, true_value)) => true_value > 4.0)
-  expect mean(on_walls.map(((error, _)) => error)).abs() < 0.5
+  before = compare(site.survey, site.truth)
+  after = compare(clean(site.survey), site.truth)
+  expect root_mean_square(before.map(reading => reading.error)) > 5.0
+  expect root_mean_square(after.map(reading => reading.error)) < 0.85
+  expect after.count(reading => reading.error.abs() > 3.0) < after.size / 200
+  expect mean_error(after.filter(reading => reading.wall > 4.0)).abs() < 0.5
 }
 
 // The search is cautious, and misses a small shift that only one wall shows. Some sites have just a

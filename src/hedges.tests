@@ -1,5 +1,6 @@
 // These tests leave ground unsurveyed beside a wall. The blanks mustn't change what's made of it.
 import ./cleaning { clean }
+import ./plan_errors { Errors, Truth }
 import ./reading { Value }
 import ./sketches { Spacing, site }
 
@@ -48,24 +49,21 @@ fn EndingWall.value(self, x: Int, y: Int) -> Int? {
   if @is_ditch { 30 } else { 70 }
 }
 
+fn EndingWall.truth(self, x: Int, y: Int) -> Truth {
+  Truth { wall: F64((@value(x, y) else panic("it was surveyed")) - 50) }
+}
+
 test "just the stripes are removed from a wall that's seen to end, whatever blanks lie beyond it" (
   wall: EndingWall,
   heading_error: HeadingError,
 ) {
   set_time_limit(120s)
   survey = site(2, 1, wall.spacing, (x, y) => (try wall.value(x, y)) + y % 2 * heading_error)
-  var errors = List<F64>()
-  for square in clean(survey).squares {
-    for y, line in square.lines {
-      for position, slot in line.values() {
-        truth = wall.value(square.column * wall.spacing.readings + position, y) else continue
-        errors.push((slot else panic("no line is out of step")) - F64(truth))
-      }
-    }
-  }
+  readings = Errors(clean(survey), :as_drawn, (x, y) => wall.truth(x, y)).readings()
 
-  // The whole plan may be higher or lower than the truth.
-  expect errors.all(error => (error - errors[0]).abs() <= 0.2)
+  // No line is out of step, so every reading is drawn.
+  expect readings.size == survey.readings().size
+  expect readings.all(reading => (reading.error - readings[0].error).abs() <= 0.2)
 }
 
 test "stripes that run into a hedge are leveled, even if a ditch as deep lies along it" {

@@ -2,37 +2,24 @@
 import random { Rng }
 import ./buried_villa { bury_villa }
 import ./cleaning { clean }
+import ./plan_errors { Errors, Truth, is_mostly_ground, mean_error, root_mean_square }
 import ./sketches { cut_into_squares, displayed }
-import ./stats
 import ./survey { Shape }
 import ./villa { uniform }
 
-// Returns each cleaned value less the buried one. All of these have a list for each line of the
-// whole site, and `width` is the number of readings in a line of one square.
+// `buried` and `readings` have a list for each line of the whole site, and `width` is the number of
+// readings in a line of one square. Lines are a meter apart.
 fn errors_after_cleaning(
   buried: [List<F64>],
   readings: [List<F64>],
   width: Int,
   rows: Int,
-) -> List<List<F64>> {
+) -> Errors {
   lines = readings.size / rows
   shape = Shape { side: F64(lines), lines, readings: width }
   columns = readings[0].size / width
   cleaned = clean(cut_into_squares(columns, rows, shape, (x, y) => displayed(readings[y][x])))
-  var errors = List.filled(buried.size, List<F64>())
-  for square in cleaned.squares {
-    for index, line in square.lines {
-      y = square.row * square.lines.size + index
-      for slot in line.readings {
-        reading = slot else panic("all of the ground was surveyed")
-        errors[y].push(F64(reading.cleaned) - buried[y][errors[y].size])
-      }
-    }
-  }
-
-  // The instrument's zero is arbitrary, so the whole plan may be higher or lower than the truth.
-  zero = stats.median(errors.flat_map(line => line)) else panic("there are readings")
-  errors.map(line => line.map(error => error - zero))
+  Errors(cleaned, :as_entered, (x, y) => Truth { wall: buried[y][x] })
 }
 
 // The sketched site has two rows of four squares, each with 8 lines of 10 readings.
@@ -93,7 +80,7 @@ test "the plan shows just the wall that was buried, whichever lines it follows" 
   errors = errors_after_cleaning(buried, readings, width: 10, rows: 2)
 
   // Each stripe and mismatch is rounded to a tenth, so two readings can be out by 0.2 between them.
-  expect errors.all(line => line.all(error => error.abs() <= 0.2))
+  expect errors.worst() <= 0.2
 }
 
 // Adds noise of 1.5, and mismatched squares of 20 by 20 readings with a stripe on every line.
@@ -123,21 +110,14 @@ test "noisy villas a few degrees off the lines keep their walls, and lose their 
   for _ in 0..6 {
     buried = bury_villa(edit rng, F64(degrees), lines: 60, readings: 60)
     errors = errors_after_cleaning(buried, walk(edit rng, buried), width: 20, rows: 3)
-    for y, line in buried {
-      for x, height in line {
-        if height < 10.0 { continue }
-        on_walls += 1
-        if errors[y][x] < -height / 2.0 { lost += 1 }
-      }
-
-      for x in 0..60 by 20 {
-        is_mostly_ground = line[x..x + 20].count(height => height > 3.0) < 6
-        if is_mostly_ground { stripes_left.push(errors[y][x..x + 20].sum() / 20.0) }
-      }
+    on_walls += errors.readings().count(reading => reading.is_on_wall())
+    lost += errors.readings().count(reading => reading.has_lost_wall())
+    for line in errors.lines() {
+      if is_mostly_ground(line) { stripes_left.push(mean_error(line)) }
     }
   }
 
-  expect (stripes_left.sum(stripe => stripe * stripe) / F64(stripes_left.size)).sqrt() < 0.42
+  expect root_mean_square(stripes_left) < 0.42
   expect stripes_left.all(stripe => stripe.abs() < 3.0)
   expect lost * 50 < on_walls
 }
@@ -172,7 +152,7 @@ test "the plan shows just the wall or the ditch that was buried, however wide it
   }))
 
   errors = errors_after_cleaning(buried, readings, width: 20, rows: 1)
-  expect errors.all(line => line.all(error => error.abs() <= 0.2))
+  expect errors.worst() <= 0.2
 }
 
 test "nothing is removed from a strip of three, where a wall ends halfway along its lines" {
@@ -181,7 +161,7 @@ test "nothing is removed from a strip of three, where a wall ends halfway along 
   }))
 
   errors = errors_after_cleaning(buried, buried, width: 10, rows: 1)
-  expect errors.all(line => line.all(error => error == 0.0))
+  expect errors.worst() == 0.0
 }
 
 type StripWidth = Int where 2 <= it <= 8
@@ -205,7 +185,7 @@ test "the plan shows just the wall that was buried, however few lines there are"
   }))
 
   errors = errors_after_cleaning(buried, readings, width: 10, rows: 1)
-  expect errors.all(line => line.all(error => error.abs() <= 0.2))
+  expect errors.worst() <= 0.2
 }
 
 type MostOfLine = Int where 12 <= it <= 17
@@ -226,7 +206,7 @@ test "the plan shows a wall along most of one line, however few lines there are"
   readings =
     List.filled_by(lines, y => buried[y].map(height => height + F64(y % 2 * heading_error)))
   errors = errors_after_cleaning(buried, readings, width: 20, rows: 1)
-  expect errors.all(line => line.all(error => error.abs() <= 0.2))
+  expect errors.worst() <= 0.2
 }
 
 // The wall is 20 high. Under a stripe of half that, its top would be as near to the other lines'
@@ -256,5 +236,5 @@ test "the plan shows just the wall that was buried, whatever the stripe on the l
   }
 
   errors = errors_after_cleaning(buried, readings, width: 10, rows: 1)
-  expect errors.all(line => line.all(error => error.abs() <= 0.2))
+  expect errors.worst() <= 0.2
 }
