@@ -94,22 +94,22 @@ pub fn alike_levels(levels: [F64?], index: Int) -> List<F64> {
 
 // The lines as they're seen from one edge of a square. Each starts at the edge.
 type Ends {
-  whole: List<List<F64?>>,    // above the line's level
-  heights: List<List<F64?>>,  // the same for twice `length`, less what all of the ends share
-  length: Int,                // how many readings make a line's end
+  lines: List<List<F64?>>,  // how far each reading is above its line's level
+  length: Int,              // how many readings make a line's end
+  tilt: F64,                // how far a slope raises all of the ends, which isn't part of any wall
+  heights: List<F64?>,      // how far each end usually is above that
 }
 
-fn Ends.new(lines: [List<F64?>], levels: [F64?], side: Side) -> Ends {
-  length = max(5, lines[0].size / 5)
-  whole = List.filled_by(lines.size, index => {
-    values = if side is :left { lines[index] } else { lines[index].reversed() }
+fn Ends.new(square: [List<F64?>], levels: [F64?], side: Side) -> Ends {
+  length = max(5, square[0].size / 5)
+  lines = List.filled_by(square.size, index => {
+    values = if side is :left { square[index] } else { square[index].reversed() }
     lowered(values, levels[index] else 0.0)
   })
 
-  // A slope raises every line's end, so it doesn't count.
-  shared = stats.in_common(whole.filter_map(line => median_of(line.first_items(length)))) else 0.0
-  heights = whole.map(line => lowered(line.first_items(2 * length), shared))
-  Ends { whole, heights, length }
+  tilt = stats.in_common(lines.filter_map(line => median_of(line.first_items(length)))) else 0.0
+  heights = lines.map(line => median_of(lowered(line.first_items(length), tilt)))
+  Ends { lines, length, tilt, heights }
 }
 
 fn lowered(values: [F64?], amount: F64) -> List<F64?> {
@@ -120,14 +120,14 @@ fn median_of(values: [F64?]) -> F64? { stats.median(values.filter_map(value => v
 
 // The height of the wall that runs along this line's end, which is about 0 if there's none.
 fn Ends.wall(self, index: Int, noise: Noise) -> F64 {
-  height = median_of(@heights[index].first_items(@length)) else return 0.0
+  height = @heights[index] else return 0.0
   is_distinct = height.abs() > 2.0 * noise.deviation
   if is_distinct and @is_crossing(index, height) { 0.0 } else { height }
 }
 
 // The same, but it may cover any number of lines if it goes on past their ends.
 fn Ends.band(self, index: Int, noise: Noise) -> F64 {
-  height = median_of(@heights[index].first_items(@length)) else return 0.0
+  height = @heights[index] else return 0.0
   if @covered(index, height) > @length { height } else { @wall(index, noise) }
 }
 
@@ -147,48 +147,66 @@ fn Ends.is_crossing(self, index: Int, height: F64) -> Bool {
   thickness > thickest_wall or (thickness > 2 and most <= @length)
 }
 
-// How many of a line's readings are more like a wall of this height than like ground.
+// How many of a line's readings, as far in as twice its end, are more like a wall of this height
+// than like ground.
 fn Ends.covered(self, index: Int, height: F64) -> Int {
-  line = @heights.get(index) else return 0
-  line.count(slot => slot is some(value) and value / height > 0.5)
+  line = @lines.get(index) else return 0
+  near_edge = line.first_items(2 * @length)
+  near_edge.count(slot => slot is some(value) and (value - @tilt) / height > 0.5)
 }
 
-// How far a line with this excess goes back toward the other lines at its end.
+// How far a line with this excess goes back toward the other lines at its end. There are three ways
+// to see a wall stop, and the first that does so counts.
 fn Ends.drop(self, index: Int, excess: F64, beside: [Int; 2], noise: Noise) -> F64 {
-  sign = excess.sign()
-
-  // An end that overshoots, and comes no nearer to the other lines, isn't ground. It's iron, or a
-  // wall on a striped line.
-  most = 2.0 * excess.abs()
-
-  // A wall may stop just short of unsurveyed ground.
-  if @last_before_blanks(index, beside) is some(height) {
-    seen = -sign * height
-    if seen >= least_hidden_drop * noise.deviation and excess.abs() / 2.0 < seen < most {
-      return seen
-    }
-  }
-
-  // Or just short of the edge.
-  last = -sign * (@heights[index][0] else 0.0)
-  is_clear = last >= least_lone_drop * noise.deviation and excess.abs() / 2.0 < last < most
-  if is_clear and not @is_crossing(index, -sign * last) { return last }
-
-  drop = -sign * @wall(index, noise)
-  if least_drop * noise.deviation <= drop < most { drop } else { 0.0 }
+  @drop_before_blanks(index, excess, beside, noise)
+    else @drop_at_edge(index, excess, noise)
+    else @drop_over_end(index, excess, noise)
+    else 0.0
 }
+
+// The wall stops just short of unsurveyed ground. That may be anywhere along the line, so the tilt
+// of the ends doesn't apply.
+fn Ends.drop_before_blanks(self, index: Int, excess: F64, beside: [Int; 2], noise: Noise) -> F64? {
+  drop = -excess.sign() * try @last_before_blanks(index, beside)
+  is_clear = drop >= least_hidden_drop * noise.deviation and reaches_ground(drop, excess)
+  if is_clear { drop } else { none }
+}
+
+// The wall stops just short of the square's edge.
+fn Ends.drop_at_edge(self, index: Int, excess: F64, noise: Noise) -> F64? {
+  height = (try @lines[index][0]) - @tilt
+  drop = -excess.sign() * height
+  is_clear = drop >= least_lone_drop * noise.deviation and reaches_ground(drop, excess)
+  if is_clear and not @is_crossing(index, height) { drop } else { none }
+}
+
+// The wall leaves most of the line's end plain. That's enough readings to trust a partial drop.
+fn Ends.drop_over_end(self, index: Int, excess: F64, noise: Noise) -> F64? {
+  drop = -excess.sign() * @wall(index, noise)
+  is_clear = drop >= least_drop * noise.deviation and not overshoots(drop, excess)
+  if is_clear { drop } else { none }
+}
+
+// A single reading is only taken for ground if it's over halfway back to the other lines.
+fn reaches_ground(drop: F64, excess: F64) -> Bool {
+  drop > excess.abs() / 2.0 and not overshoots(drop, excess)
+}
+
+// An end that passes the other lines, and comes no nearer to them, isn't ground. It's iron, or a
+// wall on a striped line.
+fn overshoots(drop: F64, excess: F64) -> Bool { drop >= 2.0 * excess.abs() }
 
 // The height of a line's outermost reading, if its end has blanks. Returns none if a line beside
 // its band shares that height, since it then belongs to something that crosses them.
 fn Ends.last_before_blanks(self, index: Int, beside: [Int; 2]) -> F64? {
-  if @whole[index].first_items(@length).all(slot => slot is not none) { return none }
-  position = try @whole[index].find_where(slot => slot is not none)
-  height = try @whole[index][position]
+  if @lines[index].first_items(@length).all(slot => slot is not none) { return none }
+  position = try @lines[index].find_where(slot => slot is not none)
+  height = try @lines[index][position]
   is_shared = beside.any(other => @first_from(other, position) is some(own) and own / height > 0.5)
   if is_shared { none } else { height }
 }
 
 // The height of a line's first reading from this position inward.
 fn Ends.first_from(self, index: Int, position: Int) -> F64? {
-  try (try @whole.get(index))[position..].first_where(slot => slot is not none)
+  try (try @lines.get(index))[position..].first_where(slot => slot is not none)
 }
