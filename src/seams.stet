@@ -123,27 +123,38 @@ data Sides { before: List<List<F64?>>, after: List<List<F64?>> }
 fn Sides.steps(self, depth: Size, noise: Noise) -> List<F64> {
   var steps = List<F64>()
   for index, before in @before {
-    sides = [before, @after[index]]
-    found = sides.map(values => surveyed(values.first_items(depth)).size)
-    if found.has(0) { continue }
-
-    // Blanks could leave little but a wall within the depth. So if there are any, this takes a
-    // quarter of a square's worth of readings, however far in they lie.
-    has_blanks = found.any(count => count < depth)
-    count = if has_blanks { max(depth, before.size / 4) } else { depth }
-    levels =
-      sides.map(values => stats.typical(surveyed(values).first_items(count), noise.deviation))
-    if (levels[0], levels[1]) is (some(from), some(to)) { steps.push(to - from) }
+    if step_across(before, @after[index], depth, noise) is some(step) { steps.push(step) }
   }
 
   steps
+}
+
+fn step_across(before: [F64?], after: [F64?], depth: Size, noise: Noise) -> F64? {
+  count = try sample_size(before, after, depth)
+  from = try stats.typical(surveyed(before).first_items(count), noise.deviation)
+  to = try stats.typical(surveyed(after).first_items(count), noise.deviation)
+  to - from
+}
+
+// How many readings to take from each side, or none if a side has none within the depth. A hedge
+// could leave little but a wall there. So if there are any blanks, this takes a quarter of a
+// square's worth of readings, however far in they lie.
+fn sample_size(before: [F64?], after: [F64?], depth: Size) -> Size? {
+  found = min(surveyed(before.first_items(depth)).size, surveyed(after.first_items(depth)).size)
+  if found == 0 { return none }
+  if found < depth { max(depth, before.size / 4) } else { depth }
+}
+
+// The step between each two readings that touch across the seam.
+fn Sides.touching_steps(self) -> List<F64> {
+  stats.differences(@after.map(values => values[0]), @before.map(values => values[0]))
 }
 
 // The step between the squares' plain ground. The ground may really be higher in one of them, so
 // over a quarter of the readings that touch have to show that step too.
 fn Sides.ground_step(self, noise: Noise) -> F64? {
   step = (try plain_level(@after, noise)) - (try plain_level(@before, noise))
-  touching = @steps(1, noise)
+  touching = @touching_steps()
   is_seen = not touching.is_empty() and stats.share_near(touching, step, noise.deviation) > 0.25
   if is_seen { step } else { none }
 }
