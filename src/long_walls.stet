@@ -17,6 +17,14 @@ const worst_edge_error = 3.0
 // A line has to stand out by this much of a wall's height, for the wall to run right through it.
 const least_share_shown = 0.25
 
+// A wall that goes on between two lines leaves about half of its height on each. So one line beyond
+// the edge has to show nearly that much of the excess, or several faint ones could add up to it.
+const least_share_beyond = 0.4
+
+// The highest wall beyond the edge has to be under this many times the line's own. Otherwise the
+// line only matches that wall's fringe, or the little of it that the other lines leave over.
+const most_contrast_beyond = 3.0
+
 // How many lines on each side may be taking up the same walls, besides the rest of a band.
 const usual_reach = 4
 
@@ -67,29 +75,50 @@ fn stands_out(outline: Outline, noise: Noise) -> Bool {
 // The height of the wall along this line, or none if no wall carries on from it.
 fn Search.wall(self, square: Int, line: Int) -> F64? {
   outline = @outlines[square][line]
-  excess = outline.excess.abs()
   edges = Side.all.map(side => @edge(square, line, side))
+  height = try height_by_edges(outline, edges, @noise)
+  if has_own_stripe(outline, edges, height, @noise) {
+    outline.excess.sign() * height
+  } else {
+    outline.excess
+  }
+}
+
+// How high a wall, or how deep a ditch, carries on from the line's ends. If they differ, this is
+// the height between them that's nearest to the line's excess.
+fn height_by_edges(outline: Outline, edges: [Edge], noise: Noise) -> F64? {
+  excess = outline.excess.abs()
 
   // The more the stripes vary, the likelier it is that one matches something faint by chance.
-  least = least_height * @noise.deviation + outline.spread / 2.0
+  least = least_height * noise.deviation + outline.spread / 2.0
   matches = edges.filter_map(edge => edge.matching_wall(least))
   seen = if matches.is_empty() {
-    try through_wall(edges, excess, 2.0 * least, @noise)
+    try through_wall(edges, excess, 2.0 * least, noise)
   } else {
     matches
   }
 
-  height = excess.clamp(try seen.min(), try seen.max())
+  excess.clamp(try seen.min(), try seen.max())
+}
 
-  // The rest of the excess is the line's own stripe. But the edges only give a rough height, more
-  // so if the wall tapers, and where the stripes are steady a small difference is put down to that.
-  taper = try edges.map(edge => edge.shown.abs()).max()
-  by_both_ends = min(height, outline.evident.abs())
-  has_own_stripe = (height - excess).abs() > worst_edge_error * @noise.deviation + taper
-    or outline.spread > usual_edge_error * @noise.deviation
-    or outline.is_alone
-    or by_both_ends - excess > worst_edge_error * @noise.deviation
-  if has_own_stripe { outline.excess.sign() * height } else { outline.excess }
+// Whether the rest of a line's excess is its own stripe, under a wall of this height. The edges
+// only give a rough height, so where the stripes are steady a small difference is put down to that.
+fn has_own_stripe(outline: Outline, edges: [Edge], height: F64, noise: Noise) -> Bool {
+  not has_steady_stripes(outline, noise) or is_beyond_edge_error(outline, edges, height, noise)
+}
+
+// Whether the others that go a line's way give its stripe more closely than an edge could.
+fn has_steady_stripes(outline: Outline, noise: Noise) -> Bool {
+  not outline.is_alone and outline.spread <= usual_edge_error * noise.deviation
+}
+
+// Whether a wall's height and its line's excess differ by more than the edges could be out. They
+// can be further out if the wall tapers, but not in the part that the line's own drop confirms.
+fn is_beyond_edge_error(outline: Outline, edges: [Edge], height: F64, noise: Noise) -> Bool {
+  (excess, error) = (outline.excess.abs(), worst_edge_error * noise.deviation)
+  taper = edges.map(edge => edge.shown.abs()).max() else panic("a line has two ends")
+  confirmed = min(height, outline.evident.abs())
+  (height - excess).abs() > error + taper or confirmed - excess > error
 }
 
 // A wall that's about the same at both ends of a line goes right through it, if the line shows
@@ -196,7 +225,7 @@ fn Edge.misfit(self) -> F64 {
 // The height of a wall along the line that would carry on here, if that's about the line's excess.
 fn Edge.matching_wall(self, least: F64) -> F64? {
   highest = @highest()
-  if highest <= max(least, 0.4 * @excess) or @is_outweighed(highest) { return none }
+  if highest <= max(least, least_share_beyond * @excess) or @is_outweighed(highest) { return none }
 
   // The wall stays on its line, moves to one beside it, or is shared between them.
   spare = @spare()
@@ -208,7 +237,8 @@ fn Edge.matching_wall(self, least: F64) -> F64? {
   if @shown < 0.0 { heights.extend(ends) }
 
   height = try heights.min_by(height => (height - @excess).abs())
-  if is_about(height, @excess) and height > max(least, highest / 3.0) { height } else { none }
+  is_high_enough = height > max(least, highest / most_contrast_beyond)
+  if is_high_enough and is_about(height, @excess) { height } else { none }
 }
 
 // How much of the walls beyond is left for the line, when the lines around it have had their share.
