@@ -4,8 +4,8 @@
 pub fn painted_cells(svg: Str) -> Map<(Int, Int), Text> {
   var colors = Map<(Int, Int), Text>()
   for path in svg.lines().filter(line => line.starts_with("<path fill=")) {
-    [_, color, _, outline, _] = path.split('"').list() else panic("a path has a fill and a d")
-    for run in outline.split('z').filter(run => not run.is_empty()) {
+    [_, color, _, patch, _] = path.split('"').list() else panic("a path has a fill and a d")
+    for run in patch.split('z').filter(run => not run.is_empty()) {
       [x, y, width, 1, left] = run.split_in(ascii_set("M hvH")).filter_map(word => word.to_int())
         else panic("a run is one cell high")
       expect left == x

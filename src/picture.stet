@@ -15,31 +15,35 @@ const longest_side = page_width - 2.0 * margin
 
 const hand_color = "#007a33"
 
-pub table View | layer: Layer | caption: Str {
-  plan         | :cleaned     | "Cleaned plan"
-  smooth       | :cleaned     | "Cleaned plan"
-  removed      | :removed     | "Everything that was removed"
-  raw          | :cleaned     | "Raw readings, as they were entered"
-  truth        | :cleaned     | "What really lies under the field"
+// Whether each cell is drawn whole, or in quarters that blend with the cells around them.
+pub table Grain | caption_ending: Str {
+  whole         | ""
+  smoothed      | ", smoothed"
+}
+
+// This table is all that tells one view from another. One that's marked shows the squares' edges,
+// names and numbers, and any shifts and corrections. The others mention corrections in the caption.
+pub table View | layer: Layer | grain: Grain | is_marked: Bool | caption: Str {
+  plan         | :cleaned     | :whole       | false           | "Cleaned plan"
+  smooth       | :cleaned     | :smoothed    | false           | "Cleaned plan"
+  removed      | :removed     | :whole       | true            | "Everything that was removed"
+  raw          | :cleaned     | :whole       | true            | "Raw readings, as they were entered"
+  truth        | :cleaned     | :whole       | false           | "What really lies under the field"
 }
 
 pub fn draw(survey: Survey, view: View) -> Text {
   is_by_hand = survey.squares.any(square => square.has_readings_by_hand())
   var caption = Text(view.caption)
-  if view is :plan | :smooth and is_by_hand { caption.add(", corrected by hand") }
-  if view is :smooth { caption.add(", smoothed") }
+  if is_by_hand and not view.is_marked { caption.add(", corrected by hand") }
+  caption.add(view.grain.caption_ending)
 
   scale = Scale.fit(survey, view.layer)
   side = longest_side / F64(max(survey.columns, survey.rows))
   width = side * F64(survey.columns)
   height = side * F64(survey.rows)
   page_height = pixels(header_height + height + footer_height)
-  squares = draw_squares(survey, view, side, scale)
-  notes = match view {
-    :raw | :removed => annotations(survey, side)
-    :plan | :smooth | :truth => []
-  }
-
+  squares = draw_squares(survey, view.grain, side, scale)
+  marks = if view.is_marked { draw_marks(survey, side) } else { [] }
   page: Html = """
     <svg xmlns="http://www.w3.org/2000/svg" width="{pixels(page_width)}" height="{page_height}"
       viewBox="0 0 {pixels(page_width)} {page_height}" font-family="Georgia, serif" font-size="14">
@@ -55,7 +59,7 @@ pub fn draw(survey: Survey, view: View) -> Text {
     <g transform="translate({pixels((page_width - width) / 2.0)} {pixels(header_height)})">
     <rect width="{pixels(width)}" height="{pixels(height)}" fill="url(#barley)"/>
     {squares}
-    <rect width="{pixels(width)}" height="{pixels(height)}" fill="none" stroke="#333"/>{notes}
+    <rect width="{pixels(width)}" height="{pixels(height)}" fill="none" stroke="#333"/>{marks}
     </g>
     <g transform="translate({pixels(margin)} {pixels(header_height + height + 24.0)})">
     {shade_key(scale, survey.unit)}
@@ -70,19 +74,20 @@ pub fn draw(survey: Survey, view: View) -> Text {
 
 fn pixels(length: F64) -> Text { length.to_fixed(2).without_trailing_zeros() }
 
-fn draw_squares(survey: Survey, view: View, side: F64, scale: Scale) -> List<Html> {
-  shape = survey.shape
-  if view is not :smooth {
-    return survey.squares.map(square => {
-      draw_square(square, shape, side, view.layer, (x, y) => scale.cell(square.lines[y], x))
+fn draw_squares(survey: Survey, grain: Grain, side: F64, scale: Scale) -> List<Html> {
+  (shape, layer) = (survey.shape, scale.layer)
+  match grain {
+    :whole => survey.squares.map(square => {
+      draw_square(square, shape, side, layer, (x, y) => scale.cell(square.lines[y], x))
     })
+    :smoothed => {
+      plan = smoothing.Plan(survey)
+      quartered = Shape { ..shape, lines: 2 * shape.lines, readings: 2 * shape.readings }
+      survey.squares.map(square => {
+        draw_square(square, quartered, side, layer, (x, y) => plan.quarter(square, x, y, scale))
+      })
+    }
   }
-
-  plan = smoothing.Plan(survey)
-  quartered = Shape { ..shape, lines: 2 * shape.lines, readings: 2 * shape.readings }
-  survey.squares.map(square => {
-    draw_square(square, quartered, side, view.layer, (x, y) => plan.quarter(square, x, y, scale))
-  })
 }
 
 // Draws one path for each color, in which a cell is one unit wide and high. Unsurveyed cells aren't
@@ -94,25 +99,25 @@ fn draw_square(
   layer: Layer,
   cell_at: fn(Size, Size) -> Cell,
 ) -> Html {
-  var outlines = Map<Cell, Text>()
+  var patches = Map<Cell, Text>()
   for y in 0..shape.lines {
     cells = List.filled_by(shape.readings, x => cell_at(x, y))
     var x = 0
     for run in cells.chunks_by(cell => cell) {
-      outlines.get_or_insert(run[0], "").add("M{x} {y}h{run.size}v1H{x}z")
+      patches.get_or_insert(run[0], "").add("M{x} {y}h{run.size}v1H{x}z")
       x += run.size
     }
   }
 
   var paths = List<Html>()
-  for cell, outline in outlines {
+  for cell, patch in patches {
     color = match cell {
       :unsurveyed => continue
       :gap => gap_color
       :shaded(shade) => layer.color(shade)
     }
 
-    paths.push("<path fill=\"{color.hex()}\" d=\"{outline}\"/>\n")
+    paths.push("<path fill=\"{color.hex()}\" d=\"{patch}\"/>\n")
   }
 
   corner = "{side * F64(square.column)} {side * F64(square.row)}"
@@ -124,8 +129,8 @@ fn draw_square(
     """
 }
 
-// What's drawn over the readings. No square's edge may hide an outline, nor an outline a name.
-fn annotations(survey: Survey, side: F64) -> List<Html> {
+// What's drawn over the readings. No square's edge may hide a border, nor a border a name.
+fn draw_marks(survey: Survey, side: F64) -> List<Html> {
   edge: Html = """
     <rect width="{pixels(side)}" height="{pixels(side)}" fill="none" stroke="#333" stroke-width="0.5"/>
     """
@@ -145,7 +150,7 @@ fn over_square(square: Square, side: F64, drawing: Html) -> Html {
     """
 }
 
-// Outlines what was corrected by hand, marks each line that was shifted, and names the square.
+// A border around what was corrected by hand, an arrow on each shifted line, and the square's name.
 fn square_marks(square: Square, shape: Shape, side: F64) -> Html {
   var arrows = List<Html>()
   for index, line in square.lines {
@@ -154,14 +159,14 @@ fn square_marks(square: Square, shape: Shape, side: F64) -> Html {
 
   size = min(16.0, side / 5.0)
   """
-    {hand_outline(square, shape, side)}{arrows}
+    {hand_border(square, shape, side)}{arrows}
     <text x="{pixels(side / 2.0)}" y="{pixels(size * 1.2)}" font-size="{pixels(size)}"
       text-anchor="middle" stroke="#fff" stroke-width="3" paint-order="stroke">{square.name}</text>
     """
 }
 
 // Goes around the readings where they're drawn, so it leaves out gaps and unsurveyed ground.
-fn hand_outline(square: Square, shape: Shape, side: F64) -> Html {
+fn hand_border(square: Square, shape: Shape, side: F64) -> Html {
   if not square.has_readings_by_hand() { return "" }
   by_hand = square.lines.map(line => List.filled_by(shape.readings, position => {
     line.at(position) is some(reading) and line.is_by_hand(reading)
@@ -265,16 +270,16 @@ fn key_label(value: F64, decimals: Size) -> Text {
 
 fn symbol_key(survey: Survey, view: View, is_by_hand: Bool) -> List<Html> {
   var entries: List<Html> = [swatch(0, "url(#barley)", "not surveyed")]
-  if shows_gaps(survey, view) {
+  if shows_gaps(survey, view.grain) {
     entries.push(swatch(22, gap_color.hex(), "gap left by a shifted line"))
-    if view is :removed {
+    if view.is_marked {
       entries.push(
         "{arrowhead(5.0, 51.0, 10.0)}<text x=\"30\" y=\"56\">the way that it was shifted</text>"
       )
     }
   }
 
-  if view is :removed and is_by_hand {
+  if view.is_marked and is_by_hand {
     entries.push("""
       <rect x="170" width="22" height="14" fill="none" stroke="{hand_color}" stroke-width="2"/>
       <text x="200" y="12">corrected by hand</text>
@@ -284,9 +289,11 @@ fn symbol_key(survey: Survey, view: View, is_by_hand: Bool) -> List<Html> {
   entries
 }
 
-fn shows_gaps(survey: Survey, view: View) -> Bool {
-  if view is :smooth { return not smoothing.count_gaps(survey).are_all_closed() }
-  survey.squares.any(square => square.lines.any(line => line.shift != 0))
+fn shows_gaps(survey: Survey, grain: Grain) -> Bool {
+  match grain {
+    :whole => survey.squares.any(square => square.lines.any(line => line.shift != 0))
+    :smoothed => not smoothing.count_gaps(survey).are_all_closed()
+  }
 }
 
 fn swatch(y: Int, fill: Str, label: Str) -> Html {

@@ -95,9 +95,9 @@ test "only the raw and removed pictures name and edge the squares, and number th
   expect svg.contains(part) == (view is :raw | :removed)
 }
 
-// Reads the outline back from a picture of the small survey, whose cells are 160 by 240 pixels.
+// Reads the border back from a picture of the small survey, whose cells are 160 by 240 pixels.
 // Returns the middle of each cell's side that it runs along, in half cells.
-fn outlined_sides(svg: Str) -> List<(Int, Int)> {
+fn border_sides(svg: Str) -> List<(Int, Int)> {
   path = svg.lines().first_where(line => line.starts_with(`<path class="by-hand"`)) else return []
   numbers = path.split('"').list()[3].split_in(ascii_set("ML ")).filter_map(word => word.to_int())
   var sides = List<(Int, Int)>()
@@ -112,7 +112,7 @@ fn outlined_sides(svg: Str) -> List<(Int, Int)> {
 
 type Entry = blank | guessed | corrected
 
-test "outlines just the readings that were corrected by hand, where they're drawn" (
+test "the border goes around just the readings that were corrected by hand, where they're drawn" (
   lines: [([Entry; 3], Shift); 2],
 ) {
   var survey = survey_file.parse(small_survey), sides = List<(Int, Int)>()
@@ -130,11 +130,11 @@ test "outlines just the readings that were corrected by hand, where they're draw
   }
 
   unshared = sides.filter(side => sides.count(other => other == side) == 1)
-  expect outlined_sides(draw(survey, :removed)) == unshared.sorted()
-  expect outlined_sides(draw(survey, :plan)).is_empty()
+  expect border_sides(draw(survey, :removed)) == unshared.sorted()
+  expect border_sides(draw(survey, :plan)).is_empty()
 }
 
-test "the plan's caption and the outline's key appear only if a reading is by hand" {
+test "the plan's caption and the border's key appear only if a reading is by hand" {
   (hand, is_shown): (Text, Bool) = each(
     ("keep A 1 1", true),
     ("shift A 1 0", true),
@@ -147,10 +147,10 @@ test "the plan's caption and the outline's key appear only if a reading is by ha
   corrections.apply(edit survey, written)
   expect draw(survey, :plan).contains(">Cleaned plan, corrected by hand</text>") == is_shown
   expect draw(survey, :removed).contains(">corrected by hand</text>") == is_shown
-  expect outlined_sides(draw(survey, :removed)).is_empty() != is_shown
+  expect border_sides(draw(survey, :removed)).is_empty() != is_shown
 }
 
-test "the outline leaves half of a narrow blank showing" {
+test "the border leaves half of a narrow blank showing" {
   line = "{"1 ".repeat(240)}.{" 1".repeat(239)}"  // so each cell is 2 pixels wide
   var survey = survey_file.parse("side 2\nlines 1\nreadings 480\nlayout\nA\nsquare A\n{line}")
   survey.squares[0].lines[0].hand_shift = 0
