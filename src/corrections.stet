@@ -3,9 +3,9 @@
 part corrections_rules
 
 import ./agreement { every_shift_helps }
+import ./input_file { Mistake }
 import ./reading { Cause, Change, Reading, Value }
 import ./survey { Line, Square, Survey, same_entries, same_square_entries }
-import ./survey_file { Mistake }
 
 // Some of a square's lines, or of a line's places. These are indexes, and `last` is included.
 pub data Span { first: Size, last: Size, only_even: Bool = false }

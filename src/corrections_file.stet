@@ -1,7 +1,7 @@
 // Reads a file of corrections, which has one to a line. README.md describes it.
 import ./corrections { Action, Correction, Span }
+import ./input_file { Row, parse_amount, significant_row }
 import ./survey { Count, Shape, Survey }
-import ./survey_file { Row, parse_amount }
 
 // The word that starts a correction.
 table Kind | example: Str {
@@ -29,7 +29,7 @@ pub fn parse(contents: [u8], survey: Survey) -> List<Correction> {
 
   var corrections = List<Correction>()
   for index, bytes in contents.split('\n').list() {
-    row = survey_file.significant_row(index + 1, bytes) else continue
+    row = significant_row(index + 1, bytes) else continue
     corrections.push(parse_row(row, survey))
   }
 

@@ -3,10 +3,10 @@ import sim
 import ./cleaning
 import ./corrections
 import ./corrections_file
+import ./input_file { Mistake }
 import ./reading { Value }
 import ./sketches { sketch }
 import ./survey { Square }
-import ./survey_file { Mistake }
 
 const line_count = 5
 const place_count = 9

@@ -2,11 +2,9 @@
 // readings in the order that they were walked. README.md describes it.
 part survey_file_rules
 
+import ./input_file { Mistake, Row, parse_amount, significant_row }
 import ./reading { Reading, Value, is_untouched }
 import ./survey { Count, Line, Shape, Square, Survey, has_shape, is_return_line, is_whole }
-
-// Far beyond any soil instrument, and small enough that corrections can't overflow.
-const max_reading: Value = 1_000_000
 
 // Stands for a square, or a single reading, that wasn't surveyed.
 const blank = "."
@@ -19,36 +17,33 @@ const mixed_squares = "separate the squares all in the same way, by commas or by
 const mixed_readings =
   "separate the readings all in the same way, by commas or by spaces (decimals take a point)"
 
-pub data Mistake { line_number: Int, message: Text }
-
 type Setting = title | unit | bearing | side | lines | readings
 
-// A line of the file that isn't empty or a comment.
-pub data Row { number: Int, text: Str }
-
-fn Row.words(self) -> List<Str> { words_in(@text) }
+// Unlike those of a correction, these may be separated by commas.
+fn words_of(row: Row) -> List<Str> { words_in(row.text) }
 
 fn words_in(text: Str) -> List<Str> {
   text.split_in(separators).filter(word => not word.is_empty())
 }
 
 // Commas divide a row into cells. Returns the number of words in each.
-fn Row.cell_sizes(self) -> List<Int> { @text.split_in(",").map(cell => words_in(cell).size) }
+fn cell_sizes(row: Row) -> List<Int> { row.text.split_in(",").map(cell => words_in(cell).size) }
 
 // Fails if the commas leave any doubt about which entry is which.
-fn Row.check_commas(self, mixed_message: Str) {
-  claim succeeds == has_clear_commas(self)
-  claim if fails mistake { mistake.line_number == @number }
+fn check_commas(row: Row, mixed_message: Str) {
+  claim succeeds == has_clear_commas(row)
+  claim if fails mistake { mistake.line_number == row.number }
 
-  sizes = @cell_sizes()
+  sizes = cell_sizes(row)
   last = sizes.find_last_where(size => size != 0) else return
-  if sizes[..last].has(0) { fail @mistake("this line has an empty cell (write . there)") }
-  if last > 0 and sizes[..last + 1].any(size => size != 1) { fail @mistake(mixed_message) }
+  if sizes[..last].has(0) {
+    fail row.mistake("this line has an empty cell (write . there)")
+  }
+
+  if last > 0 and sizes[..last + 1].any(size => size != 1) { fail row.mistake(mixed_message) }
 }
 
-fn Row.starts_square(self) -> Bool { @text.words().first() == "square" }
-
-pub fn Row.mistake(self, message: Str) -> Mistake { Mistake { line_number: @number, message } }
+fn starts_square(row: Row) -> Bool { row.text.words().first() == "square" }
 
 // Where the layout puts a square, and the line of the file that says so.
 data Place { column: Int, row: Int, line_number: Int }
@@ -74,7 +69,7 @@ fn parse_rows(rows: [Row]) -> Survey {
   (layout, blocks) = cut_before_square(rows[layout_at + 1..])
   places = parse_layout(layout)
   if places.is_empty() { fail rows[layout_at].mistake("the layout names no squares") }
-  survey.columns = layout[0].words().size
+  survey.columns = words_of(layout[0]).size
   survey.rows = layout.size
   survey.squares = parse_squares(blocks, places, survey.shape)
   prove every square in survey.squares {
@@ -82,7 +77,7 @@ fn parse_rows(rows: [Row]) -> Survey {
   }
 
   prove every y, row in layout {
-    every x, name in row.words() {
+    every x, name in words_of(row) {
       name == "." or any square in survey.squares { square.column == x and square.row == y }
     }
   }
@@ -121,15 +116,8 @@ fn significant_rows(contents: [u8]) -> List<Row> {
   rows
 }
 
-// Returns none for an empty line or a comment.
-pub fn significant_row(number: Int, bytes: [u8]) -> Row? {
-  line = bytes.utf8() else fail Mistake { line_number: number, message: "this isn't UTF-8" }
-  text = line.trim_prefix("\u{feff}").trim()
-  if text.is_empty() or text.starts_with("#") { none } else { Row { number, text } }
-}
-
 fn cut_before_square(rows: [Row]) -> ([Row], [Row]) {
-  at = rows.find_where(row => row.starts_square()) else rows.size
+  at = rows.find_where(row => starts_square(row)) else rows.size
   (rows[..at], rows[at..])
 }
 
@@ -178,7 +166,7 @@ fn parse_count(row: Row, text: Str) -> Count {
 fn parse_layout(rows: [Row]) -> Map<Text, Place> {
   claim if succeeds {
     every row in rows {
-      has_clear_commas(row) and row.words().size == rows[0].words().size
+      has_clear_commas(row) and words_of(row).size == words_of(rows[0]).size
     }
   }
 
@@ -191,7 +179,7 @@ fn parse_layout(rows: [Row]) -> Map<Text, Place> {
 
   claim if succeeds {
     every y, row in rows {
-      every x, name in row.words() {
+      every x, name in words_of(row) {
         name == "." or (result.get(name) is some(place) and place.column == x and place.row == y)
       }
     }
@@ -200,14 +188,14 @@ fn parse_layout(rows: [Row]) -> Map<Text, Place> {
   claim if fails mistake { is_at_a_row(mistake, rows) }
 
   var places = Map<Text, Place>()
-  width = rows.first()?.words().size else 0
+  width = if rows.is_empty() { 0 } else { words_of(rows[0]).size }
   for index, row in rows {
     if row.text.strip_prefix("square") is some(rest) and places.has(rest) {
       fail row.mistake("expected a space after \"square\"")
     }
 
-    row.check_commas(mixed_squares)
-    names = row.words()
+    check_commas(row, mixed_squares)
+    names = words_of(row)
     if names.size != width {
       fail row.mistake("this row of the layout isn't as long as the first (write . for no square)")
     }
@@ -293,7 +281,7 @@ fn parse_blocks(rows: [Row], places: Map<Text, Place>, shape: Shape) -> Map<Text
 
     heading = rows[at]
     ["square", name] =
-      heading.words() else fail heading.mistake("expected one name after \"square\"")
+      words_of(heading) else fail heading.mistake("expected one name after \"square\"")
     if not places.has(name) { fail heading.mistake("square {name} isn't in the layout") }
     if entered.has(name) { fail heading.mistake("square {name} is entered twice") }
 
@@ -369,9 +357,9 @@ fn parse_line(row: Row, index: Size, shape: Shape) -> Line {
   claim if succeeds { is_walked_as(result, index, row) }
   claim if fails mistake { mistake.line_number == row.number }
 
-  row.check_commas(mixed_readings)
+  check_commas(row, mixed_readings)
   var readings = List<Reading?>()
-  for word in row.words() { readings.push(parse_reading(row, word)) }
+  for word in words_of(row) { readings.push(parse_reading(row, word)) }
   if readings.size != shape.readings {
     found = readings.size.with_noun("reading", "readings")
     fail row.mistake(
@@ -390,11 +378,6 @@ fn parse_reading(row: Row, word: Str) -> Reading? {
 
   if word == blank { return none }
   Reading(parse_amount(row, word))
-}
-
-pub fn parse_amount(row: Row, word: Str) -> Value {
-  if Value.read(word) is some(value) and -max_reading <= value <= max_reading { return value }
-  fail row.mistake("\"{word}\" isn't a number from -1000000 to 1000000 with at most 6 decimals")
 }
 
 pub fn write(survey: Survey) -> Text {

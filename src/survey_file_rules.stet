@@ -35,20 +35,22 @@ spec fn is_read_from(survey: Survey, rows: [Row]) -> Bool {
 // Each name in the layout is one square, which lies where its name does.
 spec fn is_laid_out_as(survey: Survey, layout: [Row]) -> Bool {
   squares = survey.squares
-  (every row in layout { has_clear_commas(row) and row.words().size == survey.columns })
+  (every row in layout {
+    has_clear_commas(row) and words_of(row).size == survey.columns
+  })
     and (every square in squares { is_named_at(square.name, layout, square.column, square.row) })
     and (every at in 0..squares.size {
       every earlier in 0..at { squares[earlier].name != squares[at].name }
     })
     and every y, row in layout {
-      every x, name in row.words() {
+      every x, name in words_of(row) {
         name == "." or any square in squares { square.column == x and square.row == y }
       }
     }
 }
 
 spec fn is_named_at(name: Str, layout: [Row], x: Int, y: Int) -> Bool {
-  0 <= y < layout.size and layout[y].words().get(x) == name
+  0 <= y < layout.size and words_of(layout[y]).get(x) == name
 }
 
 // Whether there's exactly one square for each of these places.
@@ -84,7 +86,7 @@ spec fn are_entered_as(squares: [Square], rows: [Row]) -> Bool {
 spec fn is_entered_at(name: Str, lines: [Line], rows: [Row], at: Int) -> Bool {
   0 <= at
     and at + lines.size < rows.size
-    and rows[at].words() is ["square", heading]
+    and words_of(rows[at]) is ["square", heading]
     and heading == name
     and every index, line in lines { is_walked_as(line, index, rows[at + 1 + index]) }
 }
@@ -92,7 +94,7 @@ spec fn is_entered_at(name: Str, lines: [Line], rows: [Row], at: Int) -> Bool {
 // Whether the square whose heading is at `at` has been read.
 spec fn is_kept(entered: Map<Text, List<Line>>, rows: [Row], at: Int) -> Bool {
   0 <= at < rows.size
-    and rows[at].words() is [_, name]
+    and words_of(rows[at]) is [_, name]
     and entered.get(name) is some(lines)
     and is_entered_at(name, lines, rows, at)
 }
@@ -100,7 +102,7 @@ spec fn is_kept(entered: Map<Text, List<Line>>, rows: [Row], at: Int) -> Bool {
 // Whether a square's line has the row's readings, from left to right. The second line, the fourth
 // and so on were walked from right to left.
 spec fn is_walked_as(line: Line, index: Int, row: Row) -> Bool {
-  words = row.words()
+  words = words_of(row)
   has_clear_commas(row)
     and line.shift == 0
     and line.readings.size == words.size
@@ -118,14 +120,14 @@ spec fn is_written_as(slot: Reading?, word: Str) -> Bool {
 
 spec fn is_full_line(row: Row, shape: Shape) -> Bool {
   has_clear_commas(row)
-    and row.words().size == shape.readings
-    and every word in row.words() { is_entry(word) }
+    and words_of(row).size == shape.readings
+    and every word in words_of(row) { is_entry(word) }
 }
 
 // Whether each entry that follows a comma is in the place that the commas give it, because its own
 // cell and all of those before it hold one entry each.
 spec fn has_clear_commas(row: Row) -> Bool {
-  sizes = row.cell_sizes()
+  sizes = cell_sizes(row)
   every cell in 1..sizes.size {
     sizes[cell] == 0 or every at in 0..=cell { sizes[at] == 1 }
   }

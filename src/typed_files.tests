@@ -1,9 +1,10 @@
 // These tests type out a known survey the way that a club might, with no help from the program's
 // own writer. Then they read it back, with and without a slip.
 import random { Rng }
+import ./input_file { Mistake }
 import ./reading { Reading, Value }
 import ./survey { Line, Shape, Square, Survey }
-import ./survey_file { Mistake, parse }
+import ./survey_file { parse }
 
 fn invent(edit rng: Rng) -> Survey {
   shape = Shape { side: 7.5, lines: rng.between(1, 5), readings: rng.between(1, 5) }
