@@ -40,6 +40,52 @@ test "saves the pictures and a table of the readings" with scenarios {
   })
 }
 
+test "README.md's example prints what it shows" with scenarios {
+  text = """
+    # A line that starts with # is a comment.
+    title Long Acre
+    unit ohm
+    bearing 0
+    side 5
+    lines 5
+    readings 10
+
+    layout
+    A1 A2
+
+    square A1
+    50 50 50 70 50 50 50 50 50 50
+    53 53 53 53 53 53 73 53 53 53
+    50 50 50 70 50 50 50 50 50 50
+    53 53 53 53 73 53 53 53 53 53
+    50 50 50 70 70 70 70 70 70 70
+
+    square A2
+    40 40 40 40 40 40 40 40  .  .
+     . 40 40 40 40 40 40 40 40 40
+    40 40 40 40 40 40 400 40 40 40
+    40 40 40 40 40 40 40 40 40 40
+    60 60 60 60 40 40 40 40 40 40
+    """
+
+  with_tool(() => {
+    expect clean_text(text) == CommandResult {
+      stdout: """
+        Long Acre: 97 readings in 2 squares
+
+        square  largest stripe  mismatch  readings tamed  lines shifted
+        A1                   3         5               0              1
+        A2                   0        -5               1              0
+
+        Shifted off the surveyed ground, and only listed in readings.csv: 2 readings
+
+        Saved plan.svg, removed.svg, raw.svg, readings.csv
+
+        """,
+    }
+  })
+}
+
 // The patches of one color that a saved picture paints, as SVG paths.
 fn patches_in(name: Str) -> List<Text> {
   paths = saved("{name}.svg").lines().filter(line => line.starts_with("<path fill="))
